@@ -1,0 +1,59 @@
+fn parsed(text: Str) -> Library {
+  var library = Library {}
+  library.add_file("f", text)
+  library
+}
+
+fn mistake(text: Str) -> Text {
+  _ = parsed(text) catch e { return "{e.location.text()}: {e.message}" }
+  "no mistake"
+}
+
+test "every kind of statement is read" {
+  library = parsed("""
+    # A comment.
+    procedure pass
+      step rise  # Another.
+
+      include dump
+      include dump as again
+      rise 5..1m after start
+      dump.stop 10s.. before rise
+    procedure dump
+    """)
+
+  expect library.procedures.keys() == ["pass", "dump"]
+  lines = library.procedures["pass"].lines
+  expect lines.map(line => line.location.line) == [3, 5, 6, 7, 8]
+  expect lines.map(line => line.statement) == [
+    :step("rise"),
+    :include("dump", "dump"),
+    :include("dump", "again"),
+    :gap(Gap { step: "rise", range: Range { earliest: 5, latest: 60 }, anchor: "start" }),
+    :gap(Gap { step: "dump.stop", range: Range { earliest: none, latest: -10 }, anchor: "rise" }),
+  ]
+}
+
+test "a file from Windows is read" {
+  expect parsed("\u{feff}procedure p\r\nstep a\r\n").procedures["p"].lines.size == 1
+}
+
+test "a step may be named like a keyword" {
+  expect mistake("procedure p\nstep step\nstep include\ninclude 1s after step") == "no mistake"
+}
+
+test "a mistake names its line" {
+  expect mistake("\nstep a") == "f:2: expected `procedure NAME` first"
+  expect mistake("procedure p\nprocedure p") == "f:2: procedure `p` is already defined at f:1"
+  expect mistake("procedure p\nstep start") == "f:2: `start` is built in, so choose another name"
+  expect mistake("procedure p\n" + each("step a.b", "include q as a.b", "procedure a.b"))
+    == "f:2: `a.b` isn't a name: use a-z, A-Z, 0-9, _ and -"
+  expect mistake("procedure p\nstep a b").starts_with("f:2: expected `procedure NAME`, `step NAME`")
+  expect mistake("procedure p\na 1.5s after b").starts_with("f:2: `1.5s` isn't a range")
+  expect mistake("procedure p\na 1000000000 after b").ends_with("seconds up to 999,999,999")
+}
+
+test "a procedure doesn't carry on into the next file" {
+  var library = parsed("procedure p")
+  expect library.add_file("g", "step a") fails Mistake { .. }
+}
