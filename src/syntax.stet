@@ -12,11 +12,13 @@ pub const max_gap_seconds = 999_999_999
 pub data Gap { step: Text, range: Range, anchor: Text }
 
 pub type Statement = step(Text) | include(procedure: Text, alias: Text) | gap(Gap)
-pub data Line { location: Location, statement: Statement }
+pub data Line { location: Location, text: Text, statement: Statement }
 pub data Procedure { location: Location, lines: List<Line> }
 
 // The procedures of every file, by name, in the order in which they were read.
-pub type Library { pub readonly procedures: Map<Text, Procedure> = Map() }
+pub type Library { pub readonly procedures: Map<Text, Procedure> }
+
+pub fn Library.new() -> Library { Library { procedures: Map() } }
 
 pub fn Library.add_file(edit self, file: Str, text: Str) {
   var current: Text? = none
@@ -31,7 +33,7 @@ pub fn Library.add_file(edit self, file: Str, text: Str) {
       words => {
         statement = parse_statement(words, location)
         name = current else fail Mistake { location, message: "expected `procedure NAME` first" }
-        @procedures[name].lines.push(Line { location, statement })
+        @procedures[name].lines.push(Line { location, text: words.join(" "), statement })
       }
     }
   }

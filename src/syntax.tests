@@ -1,5 +1,5 @@
 fn parsed(text: Str) -> Library {
-  var library = Library {}
+  var library = Library()
   library.add_file("f", text)
   library
 }

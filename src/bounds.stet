@@ -1,0 +1,8 @@
+// Timing with the names taken away. Steps are numbers, and a schedule is a time for each.
+
+// The number of the step that every time is measured from.
+pub const start = 0
+
+// Step `to` happens at most `most` seconds after step `from`. A negative `most` puts it earlier, so
+// an earliest gap is a bound in the opposite direction.
+pub data Bound { from: Size, to: Size, most: Int }

@@ -1,0 +1,66 @@
+import ./helpers { plan_of }
+
+// Writes each bound with the number of its line, as in "4: b - a <= 20".
+fn Plan.described(self) -> List<Text> {
+  List.filled_by(@bounds.size, index => {
+    bound = @bounds[index]
+    "{@origins[index].location.line}: {@steps[bound.to]} - {@steps[bound.from]} <= {bound.most}"
+  })
+}
+
+fn mistake(text: Str) -> Text {
+  _ = plan_of(text) catch e { return "{e.location.text()}: {e.message}" }
+  "no mistake"
+}
+
+test "each end of a gap is a bound, and no step comes before start" {
+  expect plan_of("procedure p\nb 5..20 after a\nstep a\nstep b\na 3.. before b").described() == [
+    "3: start - a <= 0",
+    "4: start - b <= 0",
+    "2: a - b <= -5",
+    "2: b - a <= 20",
+    "5: a - b <= -3",
+  ]
+}
+
+test "each inclusion has its own steps and all of its gaps, and shares start" {
+  plan = plan_of("""
+    procedure outer
+      include inner
+      include middle as again
+      again.inner.a ..7 after inner.b
+    procedure middle
+      include inner
+    procedure inner
+      step a
+      step b
+      b ..1 after a
+      a ..9 after start
+    """)
+
+  expect plan.steps == ["start", "inner.a", "inner.b", "again.inner.a", "again.inner.b"]
+  expect plan.described().filter(bound => not bound.ends_with("<= 0")) == [
+    "10: inner.b - inner.a <= 1",
+    "11: inner.a - start <= 9",
+    "10: again.inner.b - again.inner.a <= 1",
+    "11: again.inner.a - start <= 9",
+    "4: again.inner.a - inner.b <= 7",
+  ]
+}
+
+test "a procedure can't see the steps of one that includes it" {
+  expect mistake("procedure p\nstep a\ninclude q\nprocedure q\nstep b\nb 1 after a")
+    == "f:6: there's no step named `a`"
+}
+
+test "a name is used once in a procedure" {
+  expect mistake("procedure p\ninclude q\n" + each("include q", "step q") + "\nprocedure q")
+    == "f:3: this procedure already has something named `q`"
+}
+
+test "an inclusion has to exist, and can't lead back to itself" {
+  expect mistake("procedure p\ninclude q") == "f:2: there's no procedure named `q`"
+  expect mistake("procedure p\ninclude p") == "f:2: `p` includes itself: p -> p"
+  expect mistake("procedure p\ninclude q\nprocedure q\ninclude r\nprocedure r\ninclude q")
+    == "f:6: `q` includes itself: q -> r -> q"
+}
