@@ -6,3 +6,14 @@ pub const start = 0
 // Step `to` happens at most `most` seconds after step `from`. A negative `most` puts it earlier, so
 // an earliest gap is a bound in the opposite direction.
 pub data Bound { from: Size, to: Size, most: Int }
+
+pub spec fn meets(schedule: [Int], bound: Bound) -> Bool {
+  bound.from < schedule.size
+    and bound.to < schedule.size
+    and schedule[bound.to] - schedule[bound.from] <= bound.most
+}
+
+// This is what "valid" means in every claim.
+pub spec fn meets_all(schedule: [Int], bounds: [Bound]) -> Bool {
+  every bound in bounds { meets(schedule, bound) }
+}

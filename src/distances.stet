@@ -1,0 +1,134 @@
+// Derives every constraint that some bounds imply. The distance from one step to another is the
+// most seconds that the second can come after the first, or none if there's no limit.
+import ./bounds { Bound, meets, meets_all }
+
+type Row = List<Int?>
+
+pub type Distances {
+  pub readonly step_count: Size,
+  pub readonly bounds: List<Bound>,
+  rows: List<Row>,
+}
+  claim is_square(@rows, @step_count)
+  claim every step in 0..@step_count { @rows[step][step] == 0 }
+
+  // No detour is shorter than a distance.
+  claim every from in 0..@step_count {
+    every via in 0..@step_count {
+      every to in 0..@step_count {
+        is_within(@rows[from][to], joined(@rows[from][via], @rows[via][to]))
+      }
+    }
+  }
+
+  // No bound is lost.
+  claim every bound in @bounds {
+    bound.from < @step_count
+      and bound.to < @step_count
+      and is_within(@rows[bound.from][bound.to], bound.most)
+  }
+
+  // No distance rules out a valid schedule.
+  claim every schedule: List<Int> {
+    if schedule.size == @step_count and meets_all(schedule, @bounds) { fits(schedule, @rows) }
+  }
+
+spec fn is_square(rows: [Row], size: Int) -> Bool {
+  rows.size == size and every from in 0..size { rows[from].size == size }
+}
+
+pub spec fn is_within(distance: Int?, limit: Int?) -> Bool {
+  most = limit else return true
+  distance is some(seconds) and seconds <= most
+}
+
+pub spec fn joined(first: Int?, second: Int?) -> Int? { (try first) + (try second) }
+
+pub spec fn shorter(first: Int?, second: Int?) -> Int? {
+  if is_within(first, second) { first } else { second }
+}
+
+spec fn fits(schedule: [Int], rows: [Row]) -> Bool {
+  is_square(rows, schedule.size) and every from in 0..schedule.size {
+    every to in 0..schedule.size { is_within(schedule[to] - schedule[from], rows[from][to]) }
+  }
+}
+
+// Returns none if the bounds contradict one another.
+pub fn derive(step_count: Size, bounds: [Bound]) -> Distances? {
+  require every bound in bounds { bound.from < step_count and bound.to < step_count }
+  claim if result is some(found) { found.step_count == step_count and found.bounds == bounds }
+  claim if result is none {
+    every schedule: List<Int> {
+      not (schedule.size == step_count and meets_all(schedule, bounds))
+    }
+  }
+
+  var distances = unbounded(step_count)
+  for index, bound in bounds {
+    invariant distances.step_count == step_count and distances.bounds == bounds[..index]
+
+    if distances.between(bound.to, bound.from) is some(back) and bound.most + back < 0 {
+      return none
+    }
+
+    distances.add(bound)
+  }
+
+  distances
+}
+
+pub fn Distances.between(self, from: Size, to: Size) -> Int? { @rows[from][to] }
+
+fn unbounded(step_count: Size) -> Distances {
+  claim result.step_count == step_count and result.bounds.is_empty()
+
+  rows = List.filled_by(step_count, from => {
+    List.filled_by<Int?>(step_count, to => if from == to { 0 } else { none })
+  })
+
+  Distances { step_count, bounds: [], rows }
+}
+
+fn Distances.add(edit self, bound: Bound) {
+  proved require bound.from < @step_count and bound.to < @step_count
+  proved require is_within(0, joined(bound.most, @rows[bound.to][bound.from]))
+  claim @step_count == old @step_count and @bounds == old @bounds + [bound]
+
+  spec before = @rows
+  onward = copy @rows[bound.to]
+  for from in 0..@step_count {
+    invariant is_square(@rows, @step_count)
+    invariant every later in from..@step_count { @rows[later] == before[later] }
+    invariant every done in 0..from {
+      every to in 0..@step_count { @rows[done][to] == with_bound(before, bound, done, to) }
+    }
+
+    approach = @rows[from][bound.from] else continue
+    arrival = approach + bound.most
+    if @rows[from][bound.to] is some(known) and known <= arrival { continue }
+    shorten_row(edit @rows[from], arrival, onward)
+  }
+
+  @bounds.push(bound)
+}
+
+// A path that a new bound shortens goes to the bound's first step, along it, and on from its
+// second.
+spec fn with_bound(rows: [Row], bound: Bound, from: Int, to: Int) -> Int? {
+  arrival = joined(rows[from][bound.from], bound.most)
+  shorter(rows[from][to], joined(arrival, rows[bound.to][to]))
+}
+
+fn shorten_row(edit row: [Int?], arrival: Int, onward: [Int?]) {
+  require row.size == onward.size
+  claim every to in 0..row.size {
+    row[to] == shorter((old row)[to], joined(arrival, onward[to]))
+  }
+
+  for to in 0..row.size {
+    rest = onward[to] else continue
+    if row[to] is some(known) and known <= arrival + rest { continue }
+    row[to] = arrival + rest
+  }
+}
