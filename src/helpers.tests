@@ -1,9 +1,16 @@
+import ./distances
 import ./plan { Plan }
 import ./syntax { Library }
+import ./table { Table }
 
 // Returns the plan of the first procedure in the text, as if it came from a file named f.
 pub fn plan_of(text: Str) -> Plan {
   var library = Library()
   library.add_file("f", text)
   Plan(library, library.procedures.keys()[0])
+}
+
+pub fn table_of(text: Str) -> Table {
+  plan = plan_of(text)
+  Table(distances.derive(plan.steps.size, plan.bounds) else panic("the timing is possible"))
 }

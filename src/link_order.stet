@@ -1,0 +1,84 @@
+// Puts each link after those that could replace it. The table's size depends on this order, but its
+// safety doesn't.
+import ./bounds { start }
+import ./distances { Distances }
+import ./links { Link, is_link_of }
+
+// Returns the link from each step to each other one, where there's a limit.
+pub fn all_links(distances: Distances) -> List<Link> {
+  claim every link in result { is_link_of(distances, link) }
+  claim every from in 0..distances.step_count {
+    every to in 0..distances.step_count { has_pair(result, distances, from, to) }
+  }
+
+  var all = List<Link>()
+  for from in 0..distances.step_count {
+    invariant every link in all { is_link_of(distances, link) }
+    invariant every done in 0..from {
+      every to in 0..distances.step_count { has_pair(all, distances, done, to) }
+    }
+
+    for to in 0..distances.step_count {
+      invariant every link in all { is_link_of(distances, link) }
+      invariant every done in 0..from {
+        every other in 0..distances.step_count { has_pair(all, distances, done, other) }
+      }
+
+      invariant every done in 0..to { has_pair(all, distances, from, done) }
+
+      if from != to and links.between(distances, from, to) is some(link) { all.push(link) }
+    }
+  }
+
+  ranking = Ranking(distances)
+  all.sort_by(link => (not link.is_window(), ranking.length(link), ranking.preference(link)))
+  all
+}
+
+pub spec fn has_pair(all: [Link], distances: Distances, from: Size, to: Size) -> Bool {
+  link = links.between(distances, from, to) else return true
+  from == to or all.has(link)
+}
+
+type Ranking {
+  earliest: List<Int>,  // The schedule that does every step as soon as it can.
+  depth: List<Int>,     // How many steps have a link to this one with no slack in that schedule.
+}
+
+fn Ranking.new(distances: Distances) -> Ranking {
+  step_count = distances.step_count
+  earliest = List.filled_by(step_count, step => {
+    -(distances.between(step, start) else panic("no step comes before start"))
+  })
+
+  var depth = List.filled(step_count, 0)
+  for from in 0..step_count {
+    for to in 0..step_count {
+      if distances.between(from, to) == earliest[to] - earliest[from] { depth[to] += 1 }
+    }
+  }
+
+  Ranking { earliest, depth }
+}
+
+// The lengths of a detour's two links add up to the length of the link that they replace. A length
+// is positive unless the gap between the two steps is exact, so each of the two sorts first.
+fn Ranking.length(self, link: Link) -> (Int, Int) {
+  slack = link.most - (@earliest[link.to] - @earliest[link.from])
+  (slack, @depth[link.to] - @depth[link.from])
+}
+
+// Steps that are joined by exact gaps move as a group, so their links tie in length.
+fn Ranking.preference(self, link: Link) -> (Bool, Int, Bool, Int) {
+  (from, to) = (@earliest[link.from], @earliest[link.to])
+
+  // Inside a group, each step in turn is tied to the nearest one before it.
+  if @length(link) == (0, 0) {
+    return (false, max(from, to), link.most == 0, link.most.abs())
+  }
+
+  // Between groups, a wait of no seconds goes first, since no other kind can replace it. Then come
+  // the links to a group's earliest step, and among those its deadlines, the nearest first.
+  is_bare_wait = link.waits and link.most == 0
+  (not is_bare_wait, to, link.most <= 0, link.most.abs())
+}

@@ -1,0 +1,61 @@
+// A link is a distance in the form that a dispatcher acts on.
+import ./bounds { start }
+import ./distances { Distances }
+import ./progress { Progress }
+
+// Step `to` happens at most `most` seconds after step `from`. If `waits`, then `from` isn't enabled
+// until `to` is done.
+pub data Link { from: Size, to: Size, most: Int, waits: Bool }
+
+// A step waits for one that it can never precede, unless the two have to share a second.
+pub fn between(distances: Distances, from: Size, to: Size) -> Link? {
+  most = try distances.between(from, to)
+  Link { from, to, most, waits: most < 0 or (most == 0 and distances.between(to, from) != 0) }
+}
+
+// The links to and from start are the ends of the steps' first windows.
+pub fn Link.is_window(self) -> Bool { @from == start or @to == start }
+
+// A link binds once its first step is done.
+pub spec fn honors(progress: Progress, link: Link) -> Bool {
+  if link.from >= progress.times.size or link.to >= progress.times.size { return false }
+  time = progress.times[link.from] else return true
+  progress.time_or_now(link.to) <= time + link.most
+    and (progress.is_done(link.to) or not link.waits)
+}
+
+pub spec fn honors_all(progress: Progress, links: [Link]) -> Bool {
+  every link in links { honors(progress, link) }
+}
+
+pub spec fn is_link_of(distances: Distances, link: Link) -> Bool {
+  link.from < distances.step_count
+    and link.to < distances.step_count
+    and between(distances, link.from, link.to) == link
+}
+
+pub spec fn honors_pair(progress: Progress, distances: Distances, from: Size, to: Size) -> Bool {
+  link = between(distances, from, to) else return true
+  honors(progress, link)
+}
+
+// Says whether a dispatcher that honors two links in a row can do without the direct one. Adding up
+// to it isn't enough, since the second link only binds once the middle step is done. So either the
+// first link waits for that step, or the second holds anyway while it isn't done.
+pub fn can_replace(first: Link, second: Link, direct: Link) -> Bool {
+  claim if result
+      and first.from == direct.from
+      and first.to == second.from
+      and second.to == direct.to
+      and (direct.most <= 0 or not direct.waits) {
+    every progress: Progress {
+      if honors(progress, first) and honors(progress, second) { honors(progress, direct) }
+    }
+  }
+
+  if first.most + second.most != direct.most { return false }
+
+  // Times alone can't keep two steps in order within a second.
+  if direct.waits and direct.most == 0 { return first.waits and second.waits }
+  first.waits or second.most >= 0
+}
