@@ -1,7 +1,7 @@
 // Whole seconds and ranges of them, as procedures, logs and tables write them.
 
 // Both ends are included, and an end that's none has no limit.
-pub data Range { earliest: Int?, latest: Int? }
+pub data Range { earliest: Int? = none, latest: Int? = none }
 
 // Returns the same gap as it's seen from the other step.
 pub fn Range.mirrored(self) -> Range {

@@ -1,0 +1,59 @@
+import ./helpers { plan_of, table_of }
+import ./model
+
+fn printed(source: Str) -> Text { text(plan_of(source), table_of(source)) }
+
+test "steps are in order of time, and each gap is under its later step" {
+  source = """
+    procedure p
+      step c
+      step b
+      step a
+      step free
+      a 10..20 after start
+      b 0..30 after a
+      c 5..1m after a
+      c -3..8 after b
+      c 1s.. after a
+    """
+
+  expect printed(source) == """
+    p: 4 steps, 3 gaps kept
+
+    step  window    gaps
+    free  0s..
+    a     10s..20s
+    b     10s..50s  0s..30s after a  (waits)
+    c     15s..58s  -3s..8s after b
+                    5s.. after a     (waits)
+
+    """
+}
+
+test "a procedure may be empty" {
+  expect printed("procedure p") == "p: 0 steps, 0 gaps kept\n\nstep  window  gaps\n"
+}
+
+// Turns a printed table back into a procedure.
+fn source_from(table_text: Str, step_count: Size) -> Text {
+  var source = model.Sample { step_count, gaps: [] }.text(), step = ""
+  for line in table_text.lines()[3..] {
+    var words = line.trim_suffix("(waits)").words().list()
+    if not line.starts_with(" ") {
+      step = words.remove(0)
+      source.add("{step} {words.remove(0)} after start\n")
+    }
+
+    if not words.is_empty() { source.add("{step} {words.join(" ")}\n") }
+  }
+
+  source
+}
+
+test "the printed table means what the source does, and shows every wait" (seed: u64) {
+  sample = model.possible(seed, 9, 8)
+  table = table_of(sample.text())
+  output = printed(sample.text())
+  expect table_of(source_from(output, sample.step_count)).links == table.links
+  expect output.count("(waits)") == table.links.count(link => link.waits and link.to != start)
+}
