@@ -1,0 +1,84 @@
+// These tests run the real main on a simulated machine.
+import server/scenarios { CommandResult, run_command, start_command, write_file }
+
+const pass = """
+  procedure pass
+    step rise
+    include dump
+    rise 10..20 after start
+    dump.begin 5..30 after rise
+  """
+
+const library = """
+  procedure dump
+    step begin
+    step stop
+    stop 1m..2m after begin
+  """
+
+fn with_tool(scene: fn()) {
+  scenarios.run(main, autostart: false, files: [("pass", pass), ("library", library)], scene)
+}
+
+fn bad_input(message: Str) -> CommandResult {
+  CommandResult { exit_code: 2, stderr: "timeline: {message}\n" }
+}
+
+test "compile takes the first procedure, and finds inclusions in any file" with scenarios {
+  stdout = """
+    pass: 3 steps, 2 gaps kept
+
+    step        window     gaps
+    rise        10s..20s
+    dump.begin  15s..50s   5s..30s after rise          (waits)
+    dump.stop   75s..170s  60s..120s after dump.begin  (waits)
+
+    """
+
+  with_tool(() => {
+    expect run_command("compile pass library") == CommandResult { stdout }
+    expect run_command("compile library pass -p pass") == CommandResult { stdout }
+    expect run_command("compile library pass").stdout.starts_with("dump: 2 steps, 1 gap kept")
+  })
+}
+
+test "contradictory timing exits with 1, and names the lines of each file" with scenarios {
+  with_tool(() => {
+    write_file("pass", pass + "\ndump.stop ..1m after rise")
+    outcome = run_command("compile pass library")
+    expect outcome.exit_code == 1
+    expect outcome.stdout.lines()[3..6].map(line => Text(line.cut(' ').0))
+      == ["pass:5", "library:4", "pass:6"]
+    expect outcome.stdout.ends_with("Together they put rise at least 5s after itself.\n")
+  })
+}
+
+test "input that can't be used exits with 2" with scenarios {
+  with_tool(() => {
+    write_file("empty", "")
+    write_file("binary", [u8(0xff)])
+    expect run_command("compile pass") == bad_input("pass:3: there's no procedure named `dump`")
+    expect run_command("compile pass -p x") == bad_input("there's no procedure named `x`")
+    expect run_command("compile empty") == bad_input("the files hold no procedure")
+    expect run_command("compile x") == bad_input("\"x\": no such file or folder")
+    expect run_command(each("", "compile", "compile binary")).exit_code == 2
+  })
+}
+
+test "output that's lost exits with 3" with scenarios {
+  with_tool(() => {
+    process = start_command("compile library")
+    process.close_output()
+    expect process.wait_for_exit(1m) == 3
+  })
+}
+
+test "a damaged file never crashes the compiler" (position: u16, new_byte: u8?) with scenarios {
+  var damaged = copy "{pass}\n{library}".bytes
+  index = Int(position) % damaged.size
+  if new_byte is some(byte) { damaged[index] = byte } else { damaged.truncate(index) }
+  with_tool(() => {
+    write_file("damaged", damaged)
+    expect run_command("compile damaged").exit_code is 0 | 1 | 2
+  })
+}
