@@ -78,3 +78,19 @@ pub fn Sample.schedules(self) -> List<List<Int>> {
 
   all.filter(schedule => @is_valid(schedule))
 }
+
+// Says whether `step` is never before `other`, and sometimes after it.
+pub fn has_to_follow(schedules: [List<Int>], step: Size, other: Size) -> Bool {
+  schedules.all(times => times[step] >= times[other])
+    and schedules.any(times => times[step] > times[other])
+}
+
+// Returns the schedules in which `step` happens at `time`, and no pending step comes before it.
+pub fn with_next(
+  schedules: [List<Int>],
+  pending: [Size],
+  step: Size,
+  time: Int,
+) -> List<List<Int>> {
+  schedules.filter(times => times[step] == time and pending.all(other => times[other] >= time))
+}

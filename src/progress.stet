@@ -23,3 +23,14 @@ pub fn Progress.record(edit self, step: Size, time: Int) {
   @times[step] = time
   @now = time
 }
+
+// The schedule has the times so far, and puts none of the other steps in the past.
+pub spec fn continues(schedule: [Int], progress: Progress) -> Bool {
+  schedule.size == progress.times.size and every step in 0..schedule.size {
+    if progress.times[step] is some(time) {
+      schedule[step] == time
+    } else {
+      schedule[step] >= progress.now
+    }
+  }
+}

@@ -1,0 +1,106 @@
+// Decides whether a step may happen next, from the table's links alone.
+import ./bounds { meets_all, start }
+import ./links { honors_all }
+import ./progress { Progress, continues }
+import ./table { Table }
+
+pub type Dispatch { pub readonly table: Table, pub readonly progress: Progress }
+  claim @progress.times.size == @table.distances.step_count
+  claim honors_all(@progress, @table.links)
+
+pub data Deadline { step: Size, time: Int }
+
+pub type Refusal =
+  | already_done(at: Int)
+  | in_the_past
+  | waits_for(steps: List<Size>)
+  | too_early
+  | passes(Deadline)  // It may be the step's own.
+
+// Begins a pass, with start done at 0.
+pub fn Dispatch.new(take table: Table) -> Dispatch {
+  claim result.table == old table
+  claim result.progress.times.get(start) == some(0)
+
+  var dispatch = Dispatch { progress: Progress(table.distances.step_count), table }
+  dispatch.record(start, 0) catch _ { panic("no step comes before start") }
+  dispatch
+}
+
+pub fn Dispatch.record(edit self, step: Size, time: Int) {
+  require step < @progress.times.size
+  claim fails == ((old self).refusal(step, time) is not none)
+  claim if fails { self == old self }
+  claim @table == old @table
+  claim if succeeds {
+    @progress.times == (old @progress.times).with_item_at(step, time) and @progress.now == time
+  }
+
+  if @refusal(step, time) is some(reason) { fail reason }
+  @progress.record(step, time)
+}
+
+pub spec fn Dispatch.is_valid_finish(self, schedule: [Int]) -> Bool {
+  continues(schedule, @progress) and meets_all(schedule, @table.distances.bounds)
+}
+
+spec fn comes_next(schedule: [Int], progress: Progress, step: Size) -> Bool {
+  schedule.size == progress.times.size
+    and step < schedule.size
+    and not progress.is_done(step)
+    and every other in 0..schedule.size {
+      progress.is_done(other) or schedule[step] <= schedule[other]
+    }
+}
+
+pub fn Dispatch.refusal(self, step: Size, time: Int) -> Refusal? {
+  require step < @progress.times.size
+
+  // The next step of a valid finish is allowed, unless it waits for others in the same second.
+  claim every schedule: List<Int> {
+    if @is_valid_finish(schedule)
+        and comes_next(schedule, @progress, step)
+        and schedule[step] == time {
+      result is none
+        or (result is some(:waits_for(others))
+          and not others.is_empty()
+          and every other in others { schedule.get(other) == time })
+    }
+  }
+
+  if @progress.times[step] is some(earlier) { return :already_done(earlier) }
+  if time < @progress.now { return :in_the_past }
+
+  awaited = @awaited(step)
+  if not awaited.is_empty() { return :waits_for(awaited) }
+  if @is_too_early(step, time) { return :too_early }
+  if @next_deadline() is some(deadline) and time > deadline.time { return :passes(deadline) }
+  none
+}
+
+// A step is enabled when this is empty.
+pub fn Dispatch.awaited(self, step: Size) -> List<Size> {
+  @table.links
+    .filter(link => link.from == step and link.waits and not @progress.is_done(link.to))
+    .map(link => link.to)
+}
+
+fn Dispatch.is_too_early(self, step: Size, time: Int) -> Bool {
+  @table.links.any(link => {
+    link.from == step and @progress.times[link.to] is some(earlier) and time < earlier - link.most
+  })
+}
+
+// Returns the soonest deadline of any step that isn't done.
+pub fn Dispatch.next_deadline(self) -> Deadline? {
+  var soonest: Deadline? = none
+  for link in @table.links {
+    earlier = @progress.times[link.from] else continue
+    if @progress.is_done(link.to) { continue }
+    time = earlier + link.most
+    if soonest is some(deadline) and deadline.time <= time { continue }
+    soonest = Deadline { step: link.to, time }
+  }
+
+  soonest
+}
