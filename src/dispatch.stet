@@ -27,8 +27,12 @@ pub fn Dispatch.new(take table: Table) -> Dispatch {
   dispatch
 }
 
+pub fn Dispatch.step_count(self) -> Size { @table.distances.step_count }
+
+pub fn Dispatch.distance(self, from: Size, to: Size) -> Int? { @table.distances.between(from, to) }
+
 pub fn Dispatch.record(edit self, step: Size, time: Int) {
-  require step < @progress.times.size
+  require step < @step_count()
   claim fails == ((old self).refusal(step, time) is not none)
   claim if fails { self == old self }
   claim @table == old @table
@@ -54,7 +58,7 @@ spec fn comes_next(schedule: [Int], progress: Progress, step: Size) -> Bool {
 }
 
 pub fn Dispatch.refusal(self, step: Size, time: Int) -> Refusal? {
-  require step < @progress.times.size
+  require step < @step_count()
 
   // The next step of a valid finish is allowed, unless it waits for others in the same second.
   claim every schedule: List<Int> {
@@ -78,8 +82,15 @@ pub fn Dispatch.refusal(self, step: Size, time: Int) -> Refusal? {
   none
 }
 
-// A step is enabled when this is empty.
-pub fn Dispatch.awaited(self, step: Size) -> List<Size> {
+pub spec fn Dispatch.is_enabled(self, step: Size) -> Bool {
+  every link in @table.links {
+    if link.from == step and link.waits { @progress.is_done(link.to) }
+  }
+}
+
+fn Dispatch.awaited(self, step: Size) -> List<Size> {
+  claim result.is_empty() == @is_enabled(step)
+
   @table.links
     .filter(link => link.from == step and link.waits and not @progress.is_done(link.to))
     .map(link => link.to)
@@ -93,6 +104,15 @@ fn Dispatch.is_too_early(self, step: Size, time: Int) -> Bool {
 
 // Returns the soonest deadline of any step that isn't done.
 pub fn Dispatch.next_deadline(self) -> Deadline? {
+  claim if result is some(deadline) {
+    any link in @table.links {
+      link.to == deadline.step
+        and not @progress.is_done(link.to)
+        and @progress.times[link.from] is some(earlier)
+        and deadline.time == earlier + link.most
+    }
+  }
+
   var soonest: Deadline? = none
   for link in @table.links {
     earlier = @progress.times[link.from] else continue

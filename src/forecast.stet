@@ -1,0 +1,87 @@
+// Works out the windows that remain. The table only passes a limit on when a neighboring step
+// happens, so these use the distances, and show at once what the times so far mean for every step.
+import ./dispatch { Dispatch }
+import ./distances { is_within, joined }
+
+pub data Window { earliest: Int, latest: Int? }
+
+// Returns each step's window. For one that's done, that's its actual time.
+pub fn windows(dispatch: Dispatch) -> List<Window> {
+  claim result.size == dispatch.step_count()
+
+  // SPEC.md's promise, in two halves. An enabled step is accepted at any time in its window that
+  // passes no deadline.
+  claim every step in 0..result.size {
+    every time: Int {
+      if is_good_choice(dispatch, result, step, time) { dispatch.refusal(step, time) is none }
+    }
+  }
+
+  // And whatever has been accepted, one valid way to finish is to do each step as its window opens.
+  claim dispatch.is_valid_finish(result.map(window => window.earliest))
+
+  // No valid finish is outside the windows.
+  claim every schedule: List<Int> {
+    if dispatch.is_valid_finish(schedule) {
+      every step, window in result {
+        window.earliest <= schedule[step] and is_within(schedule[step], window.latest)
+      }
+    }
+  }
+
+  List.filled_by(dispatch.step_count(), step => {
+    Window { earliest: earliest(dispatch, step), latest: latest(dispatch, step) }
+  })
+}
+
+spec fn is_good_choice(dispatch: Dispatch, windows: [Window], step: Size, time: Int) -> Bool {
+  not dispatch.progress.is_done(step)
+    and dispatch.is_enabled(step)
+    and time >= windows[step].earliest
+    and every other, window in windows {
+      dispatch.progress.is_done(other) or is_within(time, window.latest)
+    }
+}
+
+// A step comes late enough for every other to be within its distance.
+fn earliest(dispatch: Dispatch, step: Size) -> Int {
+  require step < dispatch.step_count()
+  claim every other in 0..dispatch.step_count() {
+    is_within(dispatch.progress.time_or_now(other) - result, dispatch.distance(step, other))
+  }
+
+  claim any other in 0..dispatch.step_count() {
+    dispatch.distance(step, other) == dispatch.progress.time_or_now(other) - result
+  }
+
+  progress = dispatch.progress
+  var time = progress.time_or_now(step)
+  for other in 0..dispatch.step_count() {
+    most = dispatch.distance(step, other) else continue
+    time = max(time, progress.time_or_now(other) - most)
+  }
+
+  time
+}
+
+// Returns none if the step can be put off forever.
+fn latest(dispatch: Dispatch, step: Size) -> Int? {
+  require step < dispatch.step_count()
+
+  // No valid finish does the step later.
+  claim every schedule: List<Int> {
+    if dispatch.is_valid_finish(schedule) { is_within(schedule[step], result) }
+  }
+
+  claim every other in 0..dispatch.step_count() {
+    is_within(result, joined(dispatch.progress.times[other], dispatch.distance(other, step)))
+  }
+
+  var time: Int? = none
+  for other, done_at in dispatch.progress.times {
+    limit = (done_at else continue) + (dispatch.distance(other, step) else continue)
+    time = min(time else limit, limit)
+  }
+
+  time
+}
