@@ -1,0 +1,105 @@
+// Follows a log of actual times, a line at a time, and says what remains after each.
+import unicode
+import ./bounds { start }
+import ./dispatch { Dispatch, Refusal }
+import ./forecast { Window }
+import ./plan { Plan }
+import ./seconds { Range }
+import ./source { Location, Mistake }
+import ./table { Table }
+import ./table_report
+
+// Far beyond any sum of gaps, and far enough from Int's limit to have such a sum added to it.
+const max_time = 1_000_000_000_000_000_000
+
+pub type Replay { plan: Plan, dispatch: Dispatch, order: List<Size> }
+
+// A step that the procedure doesn't allow at that time.
+pub data Violation { message: Text }
+
+pub fn Replay.new(take plan: Plan, take table: Table) -> Replay {
+  Replay { plan, order: table_report.step_order(table), dispatch: Dispatch(table) }
+}
+
+pub fn Replay.opening(self) -> Text { @state_after(start) }
+
+// Takes a line such as "1m5s lock", and returns what to print for it.
+pub fn Replay.follow(edit self, line: Str, location: Location) -> Text {
+  words = source.words(line)
+  if words.is_empty() { return "" }
+
+  [time_text, name] = words
+    else fail Mistake { location, message: "expected a time and a step, such as `1m5s lock`" }
+
+  time = seconds.parse(time_text, max_time) else fail Mistake {
+    location,
+    message: "`{time_text}` isn't a time such as 65s or 1m5s, in whole seconds from 0 to 10^18",
+  }
+
+  step = @plan.find_step(name)
+    else fail Mistake { location, message: "there's no step named `{name}`" }
+  @dispatch.record(step, time) catch refusal {
+    reason = @explain(refusal, step)
+    fail Violation { message: "{location.text()}: {name} can't happen at {time}s: {reason}\n" }
+  }
+
+  @state_after(step)
+}
+
+pub fn Replay.closing(self) -> Text {
+  left = @pending().size
+  if left == 0 {
+    return "Finished at {@dispatch.progress.now}s, with every constraint met.\n"
+  }
+
+  "The log ends with {left.with_noun("step", "steps")} to go.\n"
+}
+
+fn Replay.pending(self) -> List<Size> {
+  @order.filter(step => not @dispatch.progress.is_done(step))
+}
+
+fn Replay.state_after(self, last: Size) -> Text {
+  windows = forecast.windows(@dispatch)
+  var rows = List<List<Text>>()
+  for step in @pending() {
+    rows.push(["  {@plan.steps[step]}", window_text(windows[step]), @status(step, windows[step])])
+  }
+
+  heading = "{@dispatch.progress.now}s {@plan.steps[last]}\n"
+  deadline = @dispatch.next_deadline().map(next => {
+    "  next deadline: {@plan.steps[next.step]} by {next.time}s\n"
+  })
+
+  heading + unicode.format_table(rows, []) + (deadline else "") + "\n"
+}
+
+// A step is ready if it could be the very next one.
+fn Replay.status(self, step: Size, window: Window) -> Text {
+  match @dispatch.refusal(step, window.earliest) {
+    none => "ready"
+    some(:waits_for(steps)) => "waits for {@names(steps)}"
+    some(:passes(deadline)) => "waits for {@plan.steps[deadline.step]}"
+    some(:already_done(_) | :in_the_past | :too_early) =>
+      panic("the window of a pending step is open")
+  }
+}
+
+fn Replay.explain(self, refusal: Refusal, step: Size) -> Text {
+  match refusal {
+    :already_done(time) => "it already happened at {time}s"
+    :in_the_past => "the log has already reached {@dispatch.progress.now}s"
+    :waits_for(steps) => "it waits for {@names(steps)}"
+    :too_early => "its window opens at {forecast.windows(@dispatch)[step].earliest}s"
+    :passes(deadline) if deadline.step == step => "its window closed at {deadline.time}s"
+    :passes(deadline) => "{@plan.steps[deadline.step]} was due by {deadline.time}s"
+  }
+}
+
+fn Replay.names(self, steps: [Size]) -> Text {
+  steps.sorted().map(step => @plan.steps[step]).join(", ")
+}
+
+fn window_text(window: Window) -> Text {
+  Range { earliest: window.earliest, latest: window.latest }.text()
+}

@@ -1,0 +1,104 @@
+import random
+import ./helpers { plan_of, table_of }
+import ./model
+
+const procedure = """
+  procedure p
+    step rise
+    step lock
+    step beacon
+    step set
+    rise 10..20 after start
+    lock 5..30 after rise
+    beacon ..1m after start
+    set 100.. after start
+  """
+
+fn begun(text: Str) -> Replay { Replay(plan_of(text), table_of(text)) }
+
+fn Replay.enter(edit self, line: Str) -> Text { @follow(line, Location { file: "log", line: 1 }) }
+
+// Returns why the log was stopped, or else its closing line.
+fn ending(log: Str) -> Text {
+  var replay = begun(procedure)
+  for line in log.lines() {
+    _ = replay.enter(line) catch e {
+      return match e {
+        Mistake(mistake) => "mistake: {mistake.message}"
+        Violation(violation) => violation.message.trim_prefix("log:1: ").trim()
+      }
+    }
+  }
+
+  replay.closing().trim()
+}
+
+test "each line narrows the windows" {
+  var replay = begun(procedure)
+  expect replay.opening() == """
+    0s start
+      beacon  0s..60s   ready
+      rise    10s..20s  ready
+      lock    15s..50s  waits for rise
+      set     100s..    waits for rise
+      next deadline: rise by 20s
+
+
+    """
+
+  expect replay.enter("  # Nothing yet.") == ""
+  expect replay.enter("12s rise  # A little late.") == """
+    12s rise
+      beacon  12s..60s  ready
+      lock    17s..42s  ready
+      set     100s..    waits for lock
+      next deadline: lock by 42s
+
+
+    """
+}
+
+test "a log may finish or stop short" {
+  expect ending("10 rise\n15 lock\n1m beacon\n1000000000000000000 set")
+    == "Finished at 1000000000000000000s, with every constraint met."
+  expect ending("20 rise") == "The log ends with 3 steps to go."
+}
+
+test "a violation says what was broken" {
+  expect ending("9 rise") == "rise can't happen at 9s: its window opens at 10s"
+  expect ending("21 rise") == "rise can't happen at 21s: its window closed at 20s"
+  expect ending("21 beacon") == "beacon can't happen at 21s: rise was due by 20s"
+  expect ending("15 lock") == "lock can't happen at 15s: it waits for rise"
+  expect ending("12 rise\n13 rise") == "rise can't happen at 13s: it already happened at 12s"
+  expect ending("12 rise\n3 beacon") == "beacon can't happen at 3s: the log has already reached 12s"
+}
+
+test "a line that can't be understood is a mistake" {
+  expect ending("12 fall") == "mistake: there's no step named `fall`"
+  expect ending(each("rise", "12 rise now")).starts_with("mistake: expected a time and a step")
+  expect ending(each("-1", "1.5", "1000000000000000001") + " rise").contains("isn't a time")
+}
+
+// The operator sees only what's printed.
+test "an operator who does any ready step in its window always finishes validly" (seed: u64) {
+  sample = model.possible(seed, 12, 10)
+  var replay = begun(sample.text()), rng = random.new(seed)
+  var screen = replay.opening(), schedule = List.filled(sample.step_count, 0)
+  for _ in 1..sample.step_count {
+    rows = screen.lines().map(line => line.words().map(word => Text(word)))
+    row = rng.choice(rows.filter(words => words.last() == "ready")) else panic("nothing is ready")
+    window = seconds.parse_range(row[1], 9999) else panic("it's a window")
+    first = window.earliest else panic("a window opens")
+    deadline = rows.first_where(words => words.first() == "next")
+    last =
+      deadline.map(words => seconds.parse(words[4], 9999) else panic("it's a time")) else first + 9
+    time = first + rng.below(last - first + 1)
+    expect time <= (window.latest else time)
+
+    schedule[row[0][1..].to_int() else panic("it's a sample's step")] = time
+    screen = replay.enter("{time} {row[0]}")
+  }
+
+  expect replay.closing().starts_with("Finished")
+  expect sample.is_valid(schedule)
+}
