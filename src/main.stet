@@ -5,7 +5,8 @@ import system
 import ./conflict_report
 import ./distances
 import ./plan { Plan }
-import ./source { Mistake }
+import ./replay { Replay, Violation }
+import ./source { Location, Mistake }
 import ./syntax { Library }
 import ./table { Table }
 import ./table_report
@@ -14,16 +15,23 @@ import ./table_report
 data Options { command: Command }
 
 type Command =
-  | compile(files: Files, Compile)  // print each step's window, and the gaps that dispatch needs
+  | compile(files: Files, CompileOptions)  // print the dispatch table
+  | replay(files: Files, ReplayOptions)    // follow actual times, and print the windows that remain
 
-data Compile {
+data CompileOptions {
   procedure: Text?,  // the procedure to compile, if it isn't the first one
+}
+
+data ReplayOptions {
+  procedure: Text?,  // the procedure to replay, if it isn't the first one
+  log: cli.File?,    // lines such as "1m5s lock", which otherwise come from standard input
 }
 
 type Files = List<cli.File> where it.size > 0
 
 Options is cli.Cli { command as "COMMAND" }
-Compile is cli.Cli { procedure as "-p --procedure NAME" }
+CompileOptions is cli.Cli { procedure as "-p --procedure NAME" }
+ReplayOptions is cli.Cli { procedure as "-p --procedure NAME", log as "-l --log FILE" }
 
 table Exit    | code: u8 {
   success     | 0
@@ -58,6 +66,11 @@ fn run(command: Command) -> Exit {
       print(table_report.text(plan, table))
       :success
     }
+    :replay(files, options) => {
+      plan = load(files, options.procedure)
+      table = compile(plan) else return report_conflict(plan)
+      follow_log(Replay(plan, table), options.log)
+    }
   }
 }
 
@@ -73,6 +86,24 @@ fn load(files: [cli.File], procedure: Text?) -> Plan {
 
 // Returns none if the plan's timing is contradictory.
 fn compile(plan: Plan) -> Table? { Table(try distances.derive(plan.steps.size, plan.bounds)) }
+
+// Answers each line as it arrives, so that an operator can type them during a pass.
+fn follow_log(take replay: Replay, log: cli.File?) -> Exit {
+  input = io.reader_or_stdin(log?.path())
+  var location = Location { file: log?.text() else "standard input", line: 0 }
+  print(replay.opening())
+  input.each_line(bytes => {
+    location.line += 1
+    line = bytes.utf8() else fail Mistake { location, message: "the line isn't UTF-8" }
+    print(replay.follow(line, location))
+  }) catch Violation(violation) {
+    print(violation.message)
+    return :bad_timing
+  }
+
+  print(replay.closing())
+  :success
+}
 
 fn report_conflict(plan: Plan) -> Exit {
   print(conflict_report.text(plan))

@@ -1,5 +1,5 @@
 // These tests run the real main on a simulated machine.
-import server/scenarios { CommandResult, run_command, start_command, write_file }
+import server/scenarios { CommandResult, becomes_true, run_command, start_command, write_file }
 
 const pass = """
   procedure pass
@@ -47,9 +47,67 @@ test "contradictory timing exits with 1, and names the lines of each file" with 
     write_file("pass", pass + "\ndump.stop ..1m after rise")
     outcome = run_command("compile pass library")
     expect outcome.exit_code == 1
+    expect run_command("replay pass library") == outcome
     expect outcome.stdout.lines()[3..6].map(line => Text(line.cut(' ').0))
       == ["pass:5", "library:4", "pass:6"]
     expect outcome.stdout.ends_with("Together they put rise at least 5s after itself.\n")
+  })
+}
+
+test "replay reads its log from a file or standard input" with scenarios {
+  log = "12s rise\n20s dump.begin\n2m dump.stop\n"
+  stdout = """
+    0s start
+      rise        10s..20s   ready
+      dump.begin  15s..50s   waits for rise
+      dump.stop   75s..170s  waits for dump.begin
+      next deadline: rise by 20s
+
+    12s rise
+      dump.begin  17s..42s   ready
+      dump.stop   77s..162s  waits for dump.begin
+      next deadline: dump.begin by 42s
+
+    20s dump.begin
+      dump.stop  80s..140s  ready
+      next deadline: dump.stop by 140s
+
+    120s dump.stop
+
+    Finished at 120s, with every constraint met.
+
+    """
+
+  with_tool(() => {
+    write_file("log", log)
+    expect run_command("replay pass library --log log") == CommandResult { stdout }
+    expect run_command("replay pass library", input: log) == CommandResult { stdout }
+  })
+}
+
+test "replay answers each line before the next arrives" with scenarios {
+  with_tool(() => {
+    process = start_command("replay pass library")
+    process.type_text("12 rise\n")
+    expect becomes_true(1s, () => process.stdout().contains("dump.begin by 42s"))
+    process.close_input()
+    expect process.wait_for_exit(1s) == 0
+    expect process.stdout().ends_with("The log ends with 2 steps to go.\n")
+  })
+}
+
+test "replay stops with 1 at a violation, and with 2 at a mistake" with scenarios {
+  with_tool(() => {
+    late = run_command("replay pass library", input: "\n21 rise\n30 dump.begin")
+    expect late.exit_code == 1
+    expect late.stdout.ends_with(
+      "standard input:2: rise can't happen at 21s: its window closed at 20s\n"
+    )
+
+    garbled = run_command("replay pass library", input: [u8(0xff)])
+    expect garbled.exit_code == 2
+    expect garbled.stderr == "timeline: standard input:1: the line isn't UTF-8\n"
+    expect run_command("replay pass library -l x") == bad_input("\"x\": no such file or folder")
   })
 }
 
