@@ -3,9 +3,9 @@
 ## Open questions
 SPEC.md is a short brief, so these were decided without the owner.
 
-- **Does a gap of zero fix the order within a second?** Here it does. With `b 0s..10s after a`,
-  b waits for a, so a log that lists b first is refused even if both have the same time. Otherwise
-  "transmit" would be offered before "lock". Steps that must share a second go in either order.
+- **Does a gap of zero fix the order within a second?** Here it does for dispatch, and not for a
+  log. With `b 0s..10s after a`, b isn't enabled until a is done, or "transmit" would be offered
+  before "lock". But a log that gives both the same time may list them in either order.
 - **What is time zero?** Here it's `start`, which every procedure shares, and no step comes before
   it. A step that has to precede the satellite's rise needs the rise to be a later step.
 - **Should a replay go on after a broken constraint?** Here it stops, since no window after that

@@ -92,16 +92,19 @@ fn follow_log(take replay: Replay, log: cli.File?) -> Exit {
   input = io.reader_or_stdin(log?.path())
   var location = Location { file: log?.text() else "standard input", line: 0 }
   print(replay.opening())
-  input.each_line(bytes => {
-    location.line += 1
-    line = bytes.utf8() else fail Mistake { location, message: "the line isn't UTF-8" }
-    print(replay.follow(line, location))
-  }) catch Violation(violation) {
-    print(violation.message)
+  {
+    input.each_line(bytes => {
+      location.line += 1
+      line = bytes.utf8() else fail Mistake { location, message: "the line isn't UTF-8" }
+      print(replay.follow(line, location))
+    })
+
+    print(replay.closing())
+  } catch Violation(violation) {
+    print(violation.report)
     return :bad_timing
   }
 
-  print(replay.closing())
   :success
 }
 

@@ -12,10 +12,19 @@ import ./table_report
 // Far beyond any sum of gaps, and far enough from Int's limit to have such a sum added to it.
 const max_time = 1_000_000_000_000_000_000
 
-pub type Replay { plan: Plan, dispatch: Dispatch, order: List<Size> }
+data Entry { step: Size, time: Int, location: Location }
+
+pub type Replay {
+  plan: Plan,
+  dispatch: Dispatch,
+  order: List<Size>,
+
+  // A log may list one second's steps in any order, so these are kept until their turn comes.
+  held: List<Entry> = [],
+}
 
 // A step that the procedure doesn't allow at that time.
-pub data Violation { message: Text }
+pub data Violation { report: Text }
 
 pub fn Replay.new(take plan: Plan, take table: Table) -> Replay {
   Replay { plan, order: table_report.step_order(table), dispatch: Dispatch(table) }
@@ -25,8 +34,40 @@ pub fn Replay.opening(self) -> Text { @state_after(start) }
 
 // Takes a line such as "1m5s lock", and returns what to print for it.
 pub fn Replay.follow(edit self, line: Str, location: Location) -> Text {
+  entry = @parse_entry(line, location) else return ""
+  if @held.first()?.time != entry.time { @check_nothing_is_held() }
+  @held.push(entry)
+  if @ties_awaited(entry) is some(steps) {
+    return "{entry.time}s {@plan.steps[entry.step]} is held: {@names(steps)} must follow in this second\n\n"
+  }
+
+  var output = ""
+  while @held.find_where(each_held => @ties_awaited(each_held) is none) is some(index) {
+    next = @held.remove(index)
+    @dispatch.record(next.step, next.time) catch refusal {
+      fail Violation { report: output + @violation_text(next, refusal) }
+    }
+
+    output.add(@state_after(next.step))
+  }
+
+  output
+}
+
+pub fn Replay.closing(self) -> Text {
+  @check_nothing_is_held()
+  left = @pending().size
+  if left == 0 {
+    return "Finished at {@dispatch.progress.now}s, with every constraint met.\n"
+  }
+
+  "The log ends with {left.with_noun("step", "steps")} to go.\n"
+}
+
+// Returns none for a line that's blank or only a comment.
+fn Replay.parse_entry(self, line: Str, location: Location) -> Entry? {
   words = source.words(line)
-  if words.is_empty() { return "" }
+  if words.is_empty() { return none }
 
   [time_text, name] = words
     else fail Mistake { location, message: "expected a time and a step, such as `1m5s lock`" }
@@ -38,21 +79,24 @@ pub fn Replay.follow(edit self, line: Str, location: Location) -> Text {
 
   step = @plan.find_step(name)
     else fail Mistake { location, message: "there's no step named `{name}`" }
-  @dispatch.record(step, time) catch refusal {
-    reason = @explain(refusal, step)
-    fail Violation { message: "{location.text()}: {name} can't happen at {time}s: {reason}\n" }
-  }
-
-  @state_after(step)
+  Entry { step, time, location }
 }
 
-pub fn Replay.closing(self) -> Text {
-  left = @pending().size
-  if left == 0 {
-    return "Finished at {@dispatch.progress.now}s, with every constraint met.\n"
-  }
+// Returns the steps that the entry waits for, if they may all share its second.
+fn Replay.ties_awaited(self, entry: Entry) -> List<Size>? {
+  some(:waits_for(steps)) = @dispatch.refusal(entry.step, entry.time) else return none
+  if steps.all(other => @dispatch.distance(entry.step, other) == 0) { steps } else { none }
+}
 
-  "The log ends with {left.with_noun("step", "steps")} to go.\n"
+fn Replay.check_nothing_is_held(self) {
+  entry = @held.first() else return
+  steps = @ties_awaited(entry) else panic("an entry is only held while it waits")
+  fail Violation { report: @violation_text(entry, :waits_for(steps)) }
+}
+
+fn Replay.violation_text(self, entry: Entry, refusal: Refusal) -> Text {
+  "{entry.location.text()}: {@plan.steps[entry.step]} can't happen at {entry.time}s: "
+    + "{@explain(refusal, entry.step)}\n"
 }
 
 fn Replay.pending(self) -> List<Size> {

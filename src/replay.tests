@@ -25,7 +25,7 @@ fn ending(log: Str) -> Text {
     _ = replay.enter(line) catch e {
       return match e {
         Mistake(mistake) => "mistake: {mistake.message}"
-        Violation(violation) => violation.message.trim_prefix("log:1: ").trim()
+        Violation(violation) => violation.report.trim_prefix("log:1: ").trim()
       }
     }
   }
@@ -77,6 +77,46 @@ test "a line that can't be understood is a mistake" {
   expect ending("12 fall") == "mistake: there's no step named `fall`"
   expect ending(each("rise", "12 rise now")).starts_with("mistake: expected a time and a step")
   expect ending(each("-1", "1.5", "1000000000000000001") + " rise").contains("isn't a time")
+}
+
+const tied = "procedure p\nstep a\nstep b\nb 0..9 after a\nb ..6 after start"
+
+test "a step that's logged ahead of its turn is held for the rest of that second" {
+  var replay = begun(tied)
+  expect replay.enter("5 b") == "5s b is held: a must follow in this second\n\n"
+
+  expect replay.closing() fails Violation {
+    report: "log:1: b can't happen at 5s: it waits for a\n",
+  }
+
+  expect replay.enter(each("4 a", "6 a")) fails Violation {
+    report: "log:1: b can't happen at 5s: it waits for a\n",
+  }
+
+  expect replay.enter("5 a").lines().filter(line => line.starts_with("5s")) == ["5s a", "5s b"]
+  expect replay.closing().starts_with("Finished")
+}
+
+fn finishes(sample: model.Sample, schedule: [Int], order: [Int]) -> Bool {
+  var replay = begun(sample.text())
+  {
+    for step in order { _ = replay.enter("{schedule[step]} {model.step_name(step)}") }
+    replay.closing().starts_with("Finished")
+  } catch Violation(_) {
+    false
+  }
+}
+
+test "a whole log is accepted just when it's valid, whatever the order of its ties" (seed: u64) {
+  sample = model.small(seed)
+  var rng = random.new(seed), order = List.filled_by(sample.step_count - 1, index => index + 1)
+  var schedule = rng.choice(sample.schedules()) else panic("the sample is possible")
+  for _ in 0..6 {
+    rng.shuffle(edit order)
+    order.sort_by(step => schedule[step])
+    expect finishes(sample, schedule, order) == sample.is_valid(schedule)
+    schedule[1 + rng.below(order.size)] = rng.below(7)
+  }
 }
 
 // The operator sees only what's printed.
