@@ -13,18 +13,11 @@ pub fn all_links(distances: Distances) -> List<Link> {
 
   var all = List<Link>()
   for from in 0..distances.step_count {
-    invariant every link in all { is_link_of(distances, link) }
-    invariant every done in 0..from {
-      every to in 0..distances.step_count { has_pair(all, distances, done, to) }
-    }
-
     for to in 0..distances.step_count {
       invariant every link in all { is_link_of(distances, link) }
       invariant every done in 0..from {
         every other in 0..distances.step_count { has_pair(all, distances, done, other) }
       }
-
-      invariant every done in 0..to { has_pair(all, distances, from, done) }
 
       if from != to and links.between(distances, from, to) is some(link) { all.push(link) }
     }

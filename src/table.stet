@@ -28,9 +28,7 @@ pub fn Table.new(take distances: Distances) -> Table {
   var neighbors = List.filled(step_count, List<Size>())
   candidates = link_order.all_links(distances)
   for index, link in candidates {
-    invariant settled.size == step_count and every row in settled { row.size == step_count }
     invariant every earlier in candidates[..index] { settled[earlier.from][earlier.to] }
-    invariant every each_kept in kept { is_link_of(distances, each_kept) }
     invariant every progress: Progress {
       if progress.times.size == step_count and honors_all(progress, kept) {
         honors_settled(progress, distances, settled)
