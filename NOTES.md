@@ -18,7 +18,23 @@ SPEC.md is a short brief, so these were decided without the owner.
    finish the pass with every constraint met.
 2. A time that could lead to a valid finish is never refused, and never left out of a window.
 3. Windows are exact: each second in one is part of some valid finish.
-4. The table is enough to dispatch from, and holds no limit that the rest of it makes needless.
+4. The table is enough to dispatch from, and holds no gap that the rest of it makes needless.
 5. A procedure is called contradictory only if it can't be carried out. Then I'm shown a cycle of
    my own constraints whose seconds add up to the conflict.
 6. Each inclusion of a procedure brings all of its constraints, on its own copy of the steps.
+
+## Other rules
+- A name has letters from a to z in either case, digits, `_` and `-`. It can't be `start`, and a
+  procedure uses it for only one step or inclusion.
+- A gap may name a step that's declared below it, or one at any depth of inclusion, but not one of
+  the procedure that includes it. No procedure may include itself, directly or not.
+- Every procedure in the files has to parse, but names are only looked up in those that are used.
+- A gap is at most 999,999,999 seconds either way, and a logged time at most 10^18, so sums fit.
+- A range that's written backward, such as `9s..5s`, is a contradiction and not a syntax error.
+- If there are several contradictions, one is reported.
+- A step also waits for one that it can never precede only by implication, as when their windows
+  touch. Steps that must share a second don't wait for each other.
+- A step that's logged ahead of one that it waits for is held, if the two may share that second. It's
+  a violation if the log then ends or moves to another second.
+- A log may stop before the pass is finished, which exits with 0. It doesn't list `start`.
+- Contradictions and violations go to standard output, and mistakes in the input to standard error.

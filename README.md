@@ -1,4 +1,92 @@
 # timeline
 
-Compiles a satellite pass procedure's timing constraints to a dispatch table, and replays actual
-step times against it. SPEC.md has the brief, and NOTES.md the rules.
+Compiles the timing constraints of a satellite pass procedure to a compact dispatch table, and
+replays actual step times against it, narrowing the remaining windows as it goes.
+
+    stet build -o tmp/timeline
+
+    tmp/timeline compile examples/pass.proc examples/library.proc
+    tmp/timeline replay examples/pass.proc examples/library.proc --log examples/pass.log
+    tmp/timeline compile examples/rushed.proc examples/library.proc
+
+Both commands take the first procedure in the files, or the one that `--procedure NAME` names. They
+exit with 1 if the timing is contradictory or the log breaks it, with 2 for input that can't be
+read or understood, and with 3 if output was lost.
+
+## Procedures
+
+    procedure contact          # It runs to the next `procedure` or the end of the file.
+      step rise
+      include dump as science  # A copy of dump's steps, such as science.begin. `as` is optional.
+      rise 30s..40s after start
+      science.begin 5s..45s after rise
+      science.stop ..4m after rise
+
+    procedure dump
+      step begin
+      step stop
+      stop 3m.. after begin
+
+A gap is `STEP RANGE after STEP` or `STEP RANGE before STEP`. A range is `5s..20s` or exactly `5s`,
+and its ends may be negative. An open end has no limit, so `..20s after rise` also allows any time
+before rise, and `0s..20s` doesn't. Times are whole seconds, as in `90`, `90s` or `1m30s`. They count
+from `start`, which all procedures share, and no step comes before it.
+
+## The table
+
+    contact: 3 steps, 3 gaps kept
+
+    step           window      gaps
+    rise           30s..40s
+    science.begin  35s..85s    5s..45s after rise          (waits)
+    science.stop   215s..280s  ..240s after rise
+                               180s.. after science.begin  (waits)
+
+A step is enabled once the steps that it `(waits)` for are done. When a step happens, each gap that
+names it narrows the window at the gap's other end. Nothing more has to be worked out: do an enabled
+step inside its window, without passing another step's deadline, and the pass can still be finished.
+The table leaves out the gaps that this doesn't need, and adds any implied ones that it does.
+
+Contradictory timing gets a cycle of source lines in place of a table:
+
+    line                     says                         so                                            adds  total
+    examples/rushed.proc:8   dump.begin 20s.. after rise  dump.begin is at least 20s after rise         +20s   +20s
+    examples/library.proc:9  stop 3m..4m after begin      dump.stop is at least 180s after dump.begin  +180s  +200s
+    examples/rushed.proc:9   dump.stop 0s.. before set    set is no earlier than dump.stop                0s  +200s
+    examples/rushed.proc:7   set 2m..3m after rise        rise is at most 180s before set              -180s   +20s
+
+    Together they put rise at least 20s after itself.
+
+## Replay
+
+A log has a line such as `34s rise` for each step, in order of time. Without `--log` it's read from
+standard input, and each line is answered as it arrives:
+
+    34s rise
+      science.begin  39s..79s    ready
+      science.stop   219s..274s  waits for science.begin
+      next deadline: science.begin by 79s
+
+A `ready` step can be next, at any time in its window up to the next deadline. The replay stops at
+the first line that leaves no valid finish, and says why.
+
+## What's proved, and what isn't
+
+These are proved for any numbered steps and limits between them, about calls that return:
+- An enabled step is accepted at any time in its window that passes no deadline. After any accepted
+  steps, doing the rest as their windows open meets every limit. Steps are accepted by the table's
+  gaps and first windows alone, so the table is enough.
+- The next step of a valid finish is never refused, unless it waits for others in the same second.
+- No valid finish lies outside a window.
+- Timing is only called contradictory if no schedule meets it.
+
+It's checked on every call that a reported cycle closes and that its seconds add up to a conflict.
+
+These are only tested, most of them on random procedures against a search of every schedule:
+- Reading procedures and logs, expanding inclusions into those limits, and all that's printed.
+- That every second in a window is usable, and that some step is always ready.
+- That a log's ties may come in any order.
+- That no end of a gap in the table could be dropped. It may not be the smallest table possible.
+
+Memory grows with the square of the number of steps. A chain of 1,000 takes 130 MB, compiles in
+under a second, and replays at about 7 ms a line.
