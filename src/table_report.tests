@@ -1,5 +1,7 @@
+import random
 import ./helpers { plan_of, table_of }
-import ./model
+import ./model { Pass, Sample }
+import ./scheduler { Scheduler }
 
 fn printed(source: Str) -> Text { text(plan_of(source), table_of(source)) }
 
@@ -56,4 +58,43 @@ test "the printed table means what the source does, and shows every wait" (seed:
   output = printed(sample.text())
   expect table_of(source_from(output, sample.step_count)).links == table.links
   expect output.count("(waits)") == table.links.count(link => link.waits and link.to != start)
+}
+
+test "a gap that's only implied is printed, and gives the scheduler a deadline" {
+  output = printed("procedure p\nstep s1\nstep s2\nstep s3\ns3 0..10 after s1\ns2 3..5 before s3")
+  expect output.contains("..7s after s1")
+  expect Scheduler(output).after(1, 2).moves(99) == List.filled_by(8, delay => (Size(2), 2 + delay))
+}
+
+fn dispatch_from_print(sample: Sample, edit rng: random.Rng) {
+  var scheduler = Scheduler(printed(sample.text())), pass = Pass(sample)
+  var schedule = List.filled(sample.step_count, 0)
+  while not pass.pending.is_empty() {
+    moves = scheduler.moves(pass.now + 9)
+    expect moves == pass.moves(pass.now + 9)
+
+    (step, time) = rng.choice(moves) else panic("the pass is stuck")
+    schedule[step] = time
+    scheduler = scheduler.after(step, time)
+    pass = pass.after(step, time)
+  }
+
+  expect sample.is_valid(schedule)
+}
+
+test "the printed table alone offers just the moves that leave a valid finish" (seed: u64) {
+  var rng = random.new(seed)
+  for span in 2..=8 {
+    dispatch_from_print(model.possible(u64(rng.below(1 << 32)), 9, span), edit rng)
+  }
+}
+
+test "a scheduler who overlooks any end of a printed gap can go wrong" (seed: u64) {
+  var rng = random.new(seed)
+  for _ in 0..5 {
+    scheduler = Scheduler(printed(model.small(u64(rng.below(1 << 32))).text()))
+    for careless in scheduler.with_an_end_dropped() {
+      expect careless.can_differ_from(scheduler, model.horizon)
+    }
+  }
 }
