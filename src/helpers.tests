@@ -1,4 +1,5 @@
 import ./distances
+import ./nested { Nested }
 import ./plan { Plan }
 import ./syntax { Library }
 import ./table { Table }
@@ -8,6 +9,12 @@ pub fn plan_of(text: Str) -> Plan {
   var library = Library()
   library.add_file("f", text)
   Plan(library, library.procedures.keys()[0])
+}
+
+pub fn plan_of_files(source: Nested) -> Plan {
+  var library = Library()
+  for (file, text) in source.files { library.add_file(file, text) }
+  Plan(library, source.top)
 }
 
 pub fn table_of(text: Str) -> Table {

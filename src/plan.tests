@@ -1,4 +1,5 @@
-import ./helpers { plan_of }
+import ./helpers { plan_of, plan_of_files }
+import ./nested { Fact, Nested }
 
 // Writes each bound with the number of its line, as in "4: b - a <= 20".
 fn Plan.described(self) -> List<Text> {
@@ -46,6 +47,32 @@ test "each inclusion has its own steps and all of its gaps, and shares start" {
     "11: again.inner.a - start <= 9",
     "4: again.inner.a - inner.b <= 7",
   ]
+}
+
+test "a plan has just the steps and limits that its files mean, each from its own line" (
+  seed: u64,
+) {
+  source = Nested(seed)
+  plan = plan_of_files(source)
+  expect plan.steps[0] == "start" and plan.steps[1..].sorted() == source.meaning.steps.sorted()
+  for step, name in plan.steps { expect plan.find_step(name) == step }
+
+  facts = List.filled_by(plan.bounds.size, index => {
+    (bound, origin) = (plan.bounds[index], plan.origins[index])
+    Fact {
+      place: origin.location.text(),
+      says: origin.text,
+      step: plan.steps[bound.from],
+      least: -bound.most,
+      anchor: plan.steps[bound.to],
+    }
+  })
+
+  expect in_order(facts) == in_order(source.meaning.facts)
+}
+
+fn in_order(facts: [Fact]) -> List<Fact> {
+  facts.sorted_by(fact => (fact.place[..], fact.step[..], fact.anchor[..], fact.least))
 }
 
 test "a procedure can't see the steps of one that includes it" {
