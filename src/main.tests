@@ -1,5 +1,6 @@
 // These tests run the real main on a simulated machine.
 import server/scenarios { CommandResult, becomes_true, run_command, start_command, write_file }
+import ./nested { Nested }
 
 const pass = """
   procedure pass
@@ -51,6 +52,16 @@ test "contradictory timing exits with 1, and names the lines of each file" with 
     expect outcome.stdout.lines()[3..6].map(line => Text(line.cut(' ').0))
       == ["pass:5", "library:4", "pass:6"]
     expect outcome.stdout.ends_with("Together they put rise at least 5s after itself.\n")
+  })
+}
+
+test "timing is called contradictory just when it is, through any inclusions" (seed: u64)
+    with scenarios {
+  source = Nested(seed)
+  with_tool(() => {
+    for (file, text) in source.files { write_file(file, text) }
+    outcome = run_command("compile one two -p {source.top}")
+    expect outcome.exit_code == if source.meaning.is_possible() { 0 } else { 1 }
   })
 }
 
