@@ -1,6 +1,6 @@
 import random
 import ./helpers { plan_of, table_of }
-import ./model
+import ./model { Pass }
 
 const procedure = """
   procedure p
@@ -141,4 +141,65 @@ test "an operator who does any ready step in its window always finishes validly"
 
   expect replay.closing().starts_with("Finished")
   expect sample.is_valid(schedule)
+}
+
+// No deadline in a sample comes near 9,999s, so a step that can use that second has none.
+fn usable_window(pass: Pass, step: Size) -> Range {
+  var first = 0
+  while not pass.can_use(step, first) { first += 1 }
+  if pass.can_use(step, 9999) { return Range { earliest: first } }
+
+  var last = first
+  while pass.can_use(step, last + 1) { last += 1 }
+  Range { earliest: first, latest: last }
+}
+
+fn check_row(words: [Str], pass: Pass) {
+  step = model.step_number(words[0])
+  window = usable_window(pass, step)
+  expect seconds.parse_range(words[1], 9999) == window
+
+  if pass.moves(window.earliest else panic("a window opens")).any(move => move.0 == step) {
+    expect words[2..] == ["ready"]
+    return
+  }
+
+  expect words[2..4] == ["waits", "for"] and words.size > 4
+  for name in words[4..] {
+    other = model.step_number(name.trim_suffix(","))
+    expect pass.pending.has(other)
+    expect pass.sample.has_to_follow(step, other) or pass.finishes.has_to_follow(step, other)
+  }
+}
+
+fn check_screen(screen: Str, pass: Pass, last: Size) {
+  lines = screen.trim().lines()
+  expect lines[0] == "{pass.now}s {model.step_name(last)}"
+
+  (rows, rest) = (lines[1..pass.pending.size + 1], lines[pass.pending.size + 1..])
+  expect rows.map(row => model.step_number(row.trim().cut(' ').0)).sorted() == pass.pending
+  for row in rows { check_row(row.words().list(), pass) }
+
+  deadline = pass.pending.filter_map(step => usable_window(pass, step).latest).min() else {
+    expect rest.is_empty()
+    return
+  }
+
+  due = pass.pending.filter(step => usable_window(pass, step).latest == deadline)
+  expect due
+    .map(step => "  next deadline: {model.step_name(step)} by {deadline}s")
+    .has(rest.join("\n"))
+}
+
+test "each screen has exactly the usable windows, the ready steps and the next deadline" (
+  seed: u64,
+) {
+  sample = model.possible(seed, 8, 8)
+  var replay = begun(sample.text()), pass = Pass(sample), rng = random.new(seed)
+  check_screen(replay.opening(), pass, start)
+  while not pass.pending.is_empty() {
+    (step, time) = rng.choice(pass.moves(pass.now + 9)) else panic("the pass is stuck")
+    pass = pass.after(step, time)
+    check_screen(replay.enter("{time} {model.step_name(step)}"), pass, step)
+  }
 }
