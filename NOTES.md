@@ -34,7 +34,7 @@ SPEC.md is a short brief, so these were decided without the owner.
 - If there are several contradictions, one is reported.
 - A step also waits for one that it can never precede only by implication, as when their windows
   touch. Steps that must share a second don't wait for each other.
-- A step that's logged ahead of one that it waits for is held, if the two may share that second. It's
-  a violation if the log then ends or moves to another second.
+- A step that's logged ahead of one that it waits for is held, if some valid finish has both in
+  that second. It's a violation if none does, or if the log then ends or moves to another second.
 - A log may stop before the pass is finished, which exits with 0. It doesn't list `start`.
 - Contradictions and violations go to standard output, and mistakes in the input to standard error.

@@ -1,6 +1,6 @@
 // Works out the windows that remain. The table only passes a limit on when a neighboring step
 // happens, so these use the distances, and show at once what the times so far mean for every step.
-import ./dispatch { Dispatch }
+import ./dispatch { Dispatch, Refusal }
 import ./distances { is_within, joined }
 
 pub data Window { earliest: Int, latest: Int? }
@@ -41,6 +41,23 @@ spec fn is_good_choice(dispatch: Dispatch, windows: [Window], step: Size, time: 
     and every other, window in windows {
       dispatch.progress.is_done(other) or is_within(time, window.latest)
     }
+}
+
+// Returns why a pending step can't be next at that time, even if others may share its second.
+pub fn obstacle(dispatch: Dispatch, step: Size, time: Int) -> Refusal? {
+  require step < dispatch.step_count()
+
+  for other in 0..dispatch.step_count() {
+    most = dispatch.distance(step, other) else continue
+    if most < 0 and not dispatch.progress.is_done(other) { return :waits_for([other]) }
+  }
+
+  if time < earliest(dispatch, step) { return :too_early }
+  if dispatch.next_deadline() is some(deadline) and time > deadline.time {
+    return :passes(deadline)
+  }
+
+  none
 }
 
 // A step comes late enough for every other to be within its distance.

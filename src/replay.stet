@@ -36,11 +36,12 @@ pub fn Replay.opening(self) -> Text { @state_after(start) }
 pub fn Replay.follow(edit self, line: Str, location: Location) -> Text {
   entry = @parse_entry(line, location) else return ""
   if @held.first()?.time != entry.time { @check_nothing_is_held() }
-  @held.push(entry)
   if @ties_awaited(entry) is some(steps) {
+    @hold(entry)
     return "{entry.time}s {@plan.steps[entry.step]} is held: {@names(steps)} must follow in this second\n\n"
   }
 
+  @held.push(entry)
   var output = ""
   while @held.find_where(each_held => @ties_awaited(each_held) is none) is some(index) {
     next = @held.remove(index)
@@ -86,6 +87,18 @@ fn Replay.parse_entry(self, line: Str, location: Location) -> Entry? {
 fn Replay.ties_awaited(self, entry: Entry) -> List<Size>? {
   some(:waits_for(steps)) = @dispatch.refusal(entry.step, entry.time) else return none
   if steps.all(other => @dispatch.distance(entry.step, other) == 0) { steps } else { none }
+}
+
+fn Replay.hold(edit self, entry: Entry) {
+  if @held.any(other => other.step == entry.step) {
+    fail Violation { report: @violation_text(entry, :already_done(entry.time)) }
+  }
+
+  if forecast.obstacle(@dispatch, entry.step, entry.time) is some(refusal) {
+    fail Violation { report: @violation_text(entry, refusal) }
+  }
+
+  @held.push(entry)
 }
 
 fn Replay.check_nothing_is_held(self) {

@@ -97,6 +97,27 @@ test "a step that's logged ahead of its turn is held for the rest of that second
   expect replay.closing().starts_with("Finished")
 }
 
+test "a step isn't held if nothing later in that second could make it right" {
+  var replay = begun(tied + "\nb 3.. after start")
+  expect replay.enter("50 b") fails Violation {
+    report: "log:1: b can't happen at 50s: its window closed at 6s\n",
+  }
+
+  expect replay.enter("2 b") fails Violation {
+    report: "log:1: b can't happen at 2s: its window opens at 3s\n",
+  }
+
+  expect replay.enter("5 b").contains("is held")
+  expect replay.enter("5 b") fails Violation {
+    report: "log:1: b can't happen at 5s: it already happened at 5s\n",
+  }
+
+  replay = begun(tied + "\nstep c\na 1.. after c")
+  expect replay.enter("5 b") fails Violation {
+    report: "log:1: b can't happen at 5s: it waits for c\n",
+  }
+}
+
 fn finishes(sample: model.Sample, schedule: [Int], order: [Int]) -> Bool {
   var replay = begun(sample.text())
   {
@@ -202,4 +223,32 @@ test "each screen has exactly the usable windows, the ready steps and the next d
     pass = pass.after(step, time)
     check_screen(replay.enter("{time} {model.step_name(step)}"), pass, step)
   }
+}
+
+fn Replay.accepts(edit self, step: Size, time: Int) -> Bool {
+  _ = @enter("{time} {model.step_name(step)}") catch Violation(_) { return false }
+  true
+}
+
+// Tries every line, and goes on with one that was accepted, which may be ahead of its turn.
+test "a replay stops at just the first line that leaves no valid finish" (seed: u64) {
+  sample = model.possible(seed, 6, 4)
+  var replay = begun(sample.text()), pass = Pass(sample), rng = random.new(seed)
+  while not pass.pending.is_empty() {
+    var lines = List<(Size, Int)>()
+    for step in 0..sample.step_count {
+      for time in max(pass.now - 1, 0)..=pass.now + 5 {
+        is_right = pass.pending.has(step) and pass.after(step, time).finishes.is_possible()
+        var trial = copy replay
+        expect trial.accepts(step, time) == is_right
+        if is_right { lines.push((step, time)) }
+      }
+    }
+
+    (step, time) = rng.choice(lines) else panic("the pass is stuck")
+    expect replay.accepts(step, time)
+    pass = pass.after(step, time)
+  }
+
+  expect replay.closing().starts_with("Finished")
 }
