@@ -48,7 +48,7 @@ pub spec fn Dispatch.is_valid_finish(self, schedule: [Int]) -> Bool {
   continues(schedule, @progress) and meets_all(schedule, @table.distances.bounds)
 }
 
-spec fn comes_next(schedule: [Int], progress: Progress, step: Size) -> Bool {
+pub spec fn comes_next(schedule: [Int], progress: Progress, step: Size) -> Bool {
   schedule.size == progress.times.size
     and step < schedule.size
     and not progress.is_done(step)

@@ -1,6 +1,6 @@
 // Works out the windows that remain. The table only passes a limit on when a neighboring step
 // happens, so these use the distances, and show at once what the times so far mean for every step.
-import ./dispatch { Dispatch, Refusal }
+import ./dispatch { Dispatch, Refusal, comes_next }
 import ./distances { is_within, joined }
 
 pub data Window { earliest: Int, latest: Int? }
@@ -29,9 +29,54 @@ pub fn windows(dispatch: Dispatch) -> List<Window> {
     }
   }
 
-  List.filled_by(dispatch.step_count(), step => {
+  // Each second in a window is part of a valid finish.
+  claim every step in 0..result.size {
+    every time: Int {
+      if result[step].earliest <= time and is_within(time, result[step].latest) {
+        dispatch.is_valid_finish(finish_with(dispatch, result, step, time))
+          and finish_with(dispatch, result, step, time)[step] == time
+      }
+    }
+  }
+
+  all = List.filled_by(dispatch.step_count(), step => {
     Window { earliest: earliest(dispatch, step), latest: latest(dispatch, step) }
   })
+
+  prove every step in 0..all.size {
+    every time: Int {
+      if all[step].earliest <= time and is_within(time, all[step].latest) {
+        dispatch.is_valid_finish(finish_with(dispatch, all, step, time))
+          and finish_with(dispatch, all, step, time)[step] == time
+      }
+    }
+  } by {
+    can_put_off(dispatch, all, step, time)
+  }
+
+  all
+}
+
+// Does `step` at `time`, and every other step as soon as that and its window allow.
+spec fn finish_with(dispatch: Dispatch, windows: [Window], step: Size, time: Int) -> [Int] {
+  require windows.size == dispatch.step_count(), step < windows.size
+
+  range_list(0, windows.size).map(other => {
+    opens = windows[other].earliest
+    if dispatch.distance(other, step) is some(most) { max(opens, time - most) } else { opens }
+  })
+}
+
+proof fn can_put_off(dispatch: Dispatch, windows: [Window], step: Size, time: Int) {
+  require windows.size == dispatch.step_count(), step < windows.size
+  require dispatch.is_valid_finish(windows.map(window => window.earliest))
+  require windows[step].earliest <= time
+  require every other in 0..windows.size {
+    is_within(time, joined(dispatch.progress.times[other], dispatch.distance(other, step)))
+  }
+
+  claim dispatch.is_valid_finish(finish_with(dispatch, windows, step, time))
+  claim finish_with(dispatch, windows, step, time)[step] == time
 }
 
 spec fn is_good_choice(dispatch: Dispatch, windows: [Window], step: Size, time: Int) -> Bool {
@@ -46,6 +91,15 @@ spec fn is_good_choice(dispatch: Dispatch, windows: [Window], step: Size, time: 
 // Returns why a pending step can't be next at that time, even if others may share its second.
 pub fn obstacle(dispatch: Dispatch, step: Size, time: Int) -> Refusal? {
   require step < dispatch.step_count()
+
+  // The next step of a valid finish has none.
+  claim every schedule: List<Int> {
+    if dispatch.is_valid_finish(schedule)
+        and comes_next(schedule, dispatch.progress, step)
+        and schedule[step] == time {
+      result is none
+    }
+  }
 
   for other in 0..dispatch.step_count() {
     most = dispatch.distance(step, other) else continue
