@@ -1,6 +1,6 @@
 // Decides whether a step may happen next, from the table's links alone.
 import ./bounds { meets_all, start }
-import ./links { honors_all }
+import ./links { honors_all, keeps_waits, waits_for }
 import ./progress { Progress, continues }
 import ./table { Table }
 
@@ -40,6 +40,15 @@ pub fn Dispatch.record(edit self, step: Size, time: Int) {
     @progress.times == (old @progress.times).with_item_at(step, time) and @progress.now == time
   }
 
+  // A valid finish is still one after its next step.
+  claim every schedule: List<Int> {
+    if (old self).is_valid_finish(schedule)
+        and comes_next(schedule, old @progress, step)
+        and schedule[step] == time {
+      @is_valid_finish(schedule)
+    }
+  }
+
   if @refusal(step, time) is some(reason) { fail reason }
   @progress.record(step, time)
 }
@@ -67,6 +76,7 @@ pub fn Dispatch.refusal(self, step: Size, time: Int) -> Refusal? {
         and schedule[step] == time {
       result is none
         or (result is some(:waits_for(others))
+          and not @is_enabled(step)
           and not others.is_empty()
           and every other in others { schedule.get(other) == time })
     }
@@ -123,4 +133,51 @@ pub fn Dispatch.next_deadline(self) -> Deadline? {
   }
 
   soonest
+}
+
+// The waits never block a valid finish: while it has steps left, one that's next in it is enabled.
+// `refusal` accepts that step and `record` keeps the finish valid, so all of it can be dispatched.
+pub proof fn finish_can_go_on(dispatch: Dispatch, schedule: List<Int>, pending: Size) {
+  require dispatch.is_valid_finish(schedule)
+  require pending < schedule.size, not dispatch.progress.is_done(pending)
+  claim any step in 0..schedule.size {
+    comes_next(schedule, dispatch.progress, step) and dispatch.is_enabled(step)
+  }
+
+  prove keeps_waits(schedule, dispatch.table.distances)
+
+  if first_in_line(dispatch, schedule, schedule.size) is some(step) {
+    prove comes_next(schedule, dispatch.progress, step)
+    prove dispatch.is_enabled(step)
+  }
+}
+
+// Of the pending steps below `count`, returns one that comes soonest and waits for none of the
+// others. There is one because waits can't go around in a circle.
+spec fn first_in_line(dispatch: Dispatch, schedule: [Int], count: Int) -> Int? {
+  require keeps_waits(schedule, dispatch.table.distances), 0 <= count <= schedule.size
+  claim if result is some(first) { 0 <= first < count and not dispatch.progress.is_done(first) }
+  claim every other in 0..count {
+    dispatch.progress.is_done(other)
+      or (result is some(first) and not is_behind(dispatch, schedule, first, other))
+  }
+
+  if count == 0 { return none }
+  (rest, last) = (first_in_line(dispatch, schedule, count - 1), count - 1)
+  if dispatch.progress.is_done(last) { return rest }
+  first = rest else return last
+  if not is_behind(dispatch, schedule, first, last) { return first }
+  prove every other in 0..last {
+    if is_behind(dispatch, schedule, last, other) { is_behind(dispatch, schedule, first, other) }
+  } by {
+    links.waits_are_transitive(dispatch.table.distances, first, last, other)
+  }
+
+  last
+}
+
+spec fn is_behind(dispatch: Dispatch, schedule: [Int], step: Size, other: Size) -> Bool {
+  require schedule.size == dispatch.step_count(), step < schedule.size, other < schedule.size
+
+  schedule[step] > schedule[other] or waits_for(dispatch.table.distances, step, other)
 }

@@ -1,6 +1,6 @@
 // Works out the windows that remain. The table only passes a limit on when a neighboring step
 // happens, so these use the distances, and show at once what the times so far mean for every step.
-import ./dispatch { Dispatch, Refusal, comes_next }
+import ./dispatch { Dispatch, Refusal, comes_next, finish_can_go_on }
 import ./distances { is_within, joined }
 
 pub data Window { earliest: Int, latest: Int? }
@@ -39,10 +39,18 @@ pub fn windows(dispatch: Dispatch) -> List<Window> {
     }
   }
 
+  // Until the pass is over, some step is ready: it's a good choice as its window opens.
+  claim every pending in 0..result.size {
+    dispatch.progress.is_done(pending) or any step in 0..result.size {
+      is_good_choice(dispatch, result, step, result[step].earliest)
+    }
+  }
+
   all = List.filled_by(dispatch.step_count(), step => {
     Window { earliest: earliest(dispatch, step), latest: latest(dispatch, step) }
   })
 
+  prove dispatch.is_valid_finish(all.map(window => window.earliest))
   prove every step in 0..all.size {
     every time: Int {
       if all[step].earliest <= time and is_within(time, all[step].latest) {
@@ -52,6 +60,14 @@ pub fn windows(dispatch: Dispatch) -> List<Window> {
     }
   } by {
     can_put_off(dispatch, all, step, time)
+  }
+
+  prove every pending in 0..all.size {
+    if not dispatch.progress.is_done(pending) {
+      any step in 0..all.size { is_good_choice(dispatch, all, step, all[step].earliest) }
+    }
+  } by {
+    finish_can_go_on(dispatch, all.map(window => window.earliest), pending)
   }
 
   all

@@ -13,6 +13,28 @@ pub fn between(distances: Distances, from: Size, to: Size) -> Link? {
   Link { from, to, most, waits: most < 0 or (most == 0 and distances.between(to, from) != 0) }
 }
 
+pub spec fn waits_for(distances: Distances, step: Size, other: Size) -> Bool {
+  step < distances.step_count
+    and other < distances.step_count
+    and between(distances, step, other) is some(link)
+    and link.waits
+}
+
+pub proof fn waits_are_transitive(distances: Distances, last: Size, middle: Size, first: Size) {
+  claim if waits_for(distances, last, middle) and waits_for(distances, middle, first) {
+    waits_for(distances, last, first)
+  }
+}
+
+// The schedule has no step before one that it waits for.
+pub spec fn keeps_waits(schedule: [Int], distances: Distances) -> Bool {
+  schedule.size == distances.step_count and every step in 0..schedule.size {
+    every other in 0..schedule.size {
+      if waits_for(distances, step, other) { schedule[other] <= schedule[step] }
+    }
+  }
+}
+
 // The links to and from start are the ends of the steps' first windows.
 pub fn Link.is_window(self) -> Bool { @from == start or @to == start }
 
