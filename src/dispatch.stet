@@ -1,5 +1,6 @@
 // Decides whether a step may happen next, from the table's links alone.
 import ./bounds { meets_all, start }
+import ./distances { is_within }
 import ./links { honors_all, keeps_waits, waits_for }
 import ./progress { Progress, continues }
 import ./table { Table }
@@ -120,6 +121,13 @@ pub fn Dispatch.next_deadline(self) -> Deadline? {
         and not @progress.is_done(link.to)
         and @progress.times[link.from] is some(earlier)
         and deadline.time == earlier + link.most
+    }
+  }
+
+  // No link is broken by waiting until then.
+  claim every time: Int {
+    if @progress.now <= time and is_within(time, result?.time) {
+      honors_all(@progress.idle_until(time), @table.links)
     }
   }
 

@@ -104,6 +104,21 @@ spec fn is_good_choice(dispatch: Dispatch, windows: [Window], step: Size, time: 
     }
 }
 
+// The next deadline comes from the table's links, yet it's just where the first window closes.
+pub proof fn next_deadline_is_exact(dispatch: Dispatch, time: Int) {
+  require dispatch.progress.now <= time
+  claim if is_within(time, dispatch.next_deadline()?.time) {
+    every step, window in windows(dispatch) {
+      dispatch.progress.is_done(step) or is_within(time, window.latest)
+    }
+  }
+
+  claim if dispatch.next_deadline() is some(deadline) {
+    not dispatch.progress.is_done(deadline.step)
+      and is_within(windows(dispatch)[deadline.step].latest, deadline.time)
+  }
+}
+
 // Returns why a pending step can't be next at that time, even if others may share its second.
 pub fn obstacle(dispatch: Dispatch, step: Size, time: Int) -> Refusal? {
   require step < dispatch.step_count()
@@ -162,6 +177,10 @@ fn latest(dispatch: Dispatch, step: Size) -> Int? {
 
   claim every other in 0..dispatch.step_count() {
     is_within(result, joined(dispatch.progress.times[other], dispatch.distance(other, step)))
+  }
+
+  claim result is none or any other in 0..dispatch.step_count() {
+    result == joined(dispatch.progress.times[other], dispatch.distance(other, step))
   }
 
   var time: Int? = none

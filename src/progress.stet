@@ -24,6 +24,13 @@ pub fn Progress.record(edit self, step: Size, time: Int) {
   @now = time
 }
 
+// Returns the same pass at a later time, with nothing more done.
+pub spec fn Progress.idle_until(self, time: Int) -> Progress {
+  require @now <= time <= Int.max_value()
+
+  Progress { times: @times, now: time }
+}
+
 // The schedule has the times so far, and puts none of the other steps in the past.
 pub spec fn continues(schedule: [Int], progress: Progress) -> Bool {
   schedule.size == progress.times.size and every step in 0..schedule.size {
