@@ -2,6 +2,7 @@
 import cli
 import io
 import system
+import ./bounds { meets_all }
 import ./conflict_report
 import ./distances
 import ./plan { Plan }
@@ -85,7 +86,17 @@ fn load(files: [cli.File], procedure: Text?) -> Plan {
 }
 
 // Returns none if the plan's timing is contradictory.
-fn compile(plan: Plan) -> Table? { Table(try distances.derive(plan.steps.size, plan.bounds)) }
+fn compile(plan: Plan) -> Table? {
+  claim if result is some(table) {
+    table.distances.step_count == plan.steps.size and table.distances.bounds == plan.bounds
+  }
+
+  claim every schedule: List<Int> {
+    if schedule.size == plan.steps.size and meets_all(schedule, plan.bounds) { result is not none }
+  }
+
+  Table(try distances.derive(plan.steps.size, plan.bounds))
+}
 
 // Answers each line as it arrives, so that an operator can type them during a pass.
 fn follow_log(take replay: Replay, log: cli.File?) -> Exit {

@@ -1,5 +1,6 @@
 // Expands a procedure and all that it includes into numbered steps and the bounds between them.
 import ./bounds { Bound, start }
+import ./meaning { Limit, declared_limits, full_name, gap_limits, limits_of }
 import ./source { Location, Mistake }
 import ./syntax { Gap, Library, Line, start_name }
 
@@ -10,9 +11,37 @@ pub type Plan {
   pub readonly origins: List<Line> = [],  // The line that each bound came from.
   numbers: Map<Text, Size> = Map(),
 }
+  claim @origins.size == @bounds.size
+  claim every bound in @bounds { bound.from < @steps.size and bound.to < @steps.size }
+
+  // Each name has one number, and each number has one name.
+  claim every name, step in @numbers { step < @steps.size and @steps[step] == name }
+  claim every step, name in @steps { @numbers.get(name) == step }
+
+// Returns each bound with the names of its steps, and the line that it came from.
+pub spec fn Plan.limits(self) -> [Limit] {
+  range_list(0, @bounds.size).map(index => {
+    bound = @bounds[index]
+    Limit {
+      line: @origins[index],
+      from: @steps[bound.from],
+      to: @steps[bound.to],
+      most: bound.most,
+    }
+  })
+}
+
+spec fn Plan.has_start(self) -> Bool { @steps.size > start and @steps[start] == start_name }
 
 pub fn Plan.new(library: Library, name: Str) -> Plan {
   require library.procedures.has(name)
+  claim if succeeds { result.has_start() }
+
+  // No constraint is lost, invented, moved to other steps or put down to another line. As nothing
+  // includes itself, there are no more levels than procedures.
+  claim if succeeds {
+    result.limits() == limits_of(library, name, "", library.procedures.size)
+  }
 
   var plan = Plan { name }
   _ = plan.add_step(start_name)
@@ -24,9 +53,28 @@ pub fn Plan.find_step(self, name: Str) -> Size? { @numbers.get(name) }
 
 // Adds the last procedure in `chain`, where each includes the next.
 fn Plan.expand(edit self, library: Library, chain: [Text], prefix: Str) {
+  proved require @has_start(), is_chain(library, chain)
+  claim @has_start()
+  claim if succeeds {
+    @limits()
+      == (old self).limits() + limits_of(
+        library,
+        chain[chain.size - 1],
+        prefix,
+        library.procedures.size - chain.size + 1,
+      )
+  }
+
+  proof chain_fits(library, chain)
+  spec depth = library.procedures.size - chain.size
   lines = library.procedures[chain[chain.size - 1]].lines
   var declared = Set<Text>()
-  for line in lines {
+  for index, line in lines {
+    invariant @has_start()
+    invariant @limits()
+      == (old self).limits()
+        + lines[..index].flat_map(done => declared_limits(library, done, prefix, depth))
+
     match line.statement {
       :step(name) => {
         declare(edit declared, name, line.location)
@@ -43,9 +91,27 @@ fn Plan.expand(edit self, library: Library, chain: [Text], prefix: Str) {
   }
 
   // Gaps come last, so that one can name a step that's declared below it.
-  for line in lines {
+  spec before_gaps = @limits()
+  for index, line in lines {
+    invariant @has_start()
+    invariant @limits() == before_gaps + lines[..index].flat_map(done => gap_limits(done, prefix))
+
     if line.statement is :gap(gap) { @add_gap(gap, prefix, line) }
   }
+}
+
+// It names one or more procedures, and none of them twice.
+spec fn is_chain(library: Library, chain: [Text]) -> Bool {
+  not chain.is_empty() and every index, name in chain {
+    library.procedures.has(name) and every earlier in 0..index { chain[earlier] != name }
+  }
+}
+
+proof fn chain_fits(library: Library, chain: [Text]) {
+  require is_chain(library, chain)
+  claim chain.size <= library.procedures.size
+
+  pigeonhole(chain, name => name, library.procedures.keys())
 }
 
 fn declare(edit declared: Set<Text>, name: Str, location: Location) {
@@ -68,6 +134,11 @@ fn check_inclusion(library: Library, chain: [Text], procedure: Str, location: Lo
 }
 
 fn Plan.add_step(edit self, name: Str) -> Size {
+  // A procedure declares a name once and a name has no dot, so no two copies share a step.
+  require not @numbers.has(name)
+  claim result == old @steps.size and @steps == old @steps + [name]
+  claim @limits() == (old self).limits()
+
   step = @steps.size
   @numbers[name] = step
   @steps.push(name)
@@ -75,6 +146,10 @@ fn Plan.add_step(edit self, name: Str) -> Size {
 }
 
 fn Plan.add_gap(edit self, gap: Gap, prefix: Str, line: Line) {
+  proved require @has_start(), line.statement == :gap(gap)
+  claim @steps == old @steps
+  claim if succeeds { @limits() == (old self).limits() + gap_limits(line, prefix) }
+
   step = @resolve(gap.step, prefix, line.location)
   anchor = @resolve(gap.anchor, prefix, line.location)
   if gap.range.earliest is some(least) {
@@ -85,12 +160,23 @@ fn Plan.add_gap(edit self, gap: Gap, prefix: Str, line: Line) {
 }
 
 fn Plan.resolve(self, name: Str, prefix: Str, location: Location) -> Size {
+  proved require @has_start()
+  claim if succeeds {
+    result < @steps.size and @steps[result] == full_name(name, prefix)
+  }
+
   if name == start_name { return start }
   @find_step(prefix + name)
     else fail Mistake { location, message: "there's no step named `{name}`" }
 }
 
 fn Plan.add_bound(edit self, bound: Bound, origin: Line) {
+  proved require bound.from < @steps.size, bound.to < @steps.size
+  claim @steps == old @steps
+  claim @limits()
+    == (old self).limits()
+      + [Limit { line: origin, from: @steps[bound.from], to: @steps[bound.to], most: bound.most }]
+
   @bounds.push(bound)
   @origins.push(origin)
 }
