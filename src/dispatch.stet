@@ -21,7 +21,8 @@ pub type Refusal =
 // Begins a pass, with start done at 0.
 pub fn Dispatch.new(take table: Table) -> Dispatch {
   claim result.table == old table
-  claim result.progress.times.get(start) == some(0)
+  claim result.progress.times.get(start) == some(0) and result.progress.now == 0
+  claim every step, time in result.progress.times { step == start or time is none }
 
   var dispatch = Dispatch { progress: Progress(table.distances.step_count), table }
   dispatch.record(start, 0) catch _ { panic("no step comes before start") }
