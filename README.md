@@ -72,21 +72,37 @@ the first line that leaves no valid finish, and says why.
 
 ## What's proved, and what isn't
 
-These are proved for any numbered steps and limits between them, about calls that return:
+The proofs begin at the parsed lines, and stop at the table and windows in memory. They're about
+calls that return, so they don't rule out a crash. These are proved:
+- A procedure is compiled from exactly the limits that its lines give, with all of each inclusion's
+  on that copy's steps. Each limit is kept with the line that gives it.
 - An enabled step is accepted at any time in its window that passes no deadline. After any accepted
   steps, doing the rest as their windows open meets every limit. Steps are accepted by the table's
   gaps and first windows alone, so the table is enough.
 - The next step of a valid finish is never refused, unless it waits for others in the same second.
-- No valid finish lies outside a window.
+  One of that second's steps is always enabled, so every valid finish can be dispatched, and some
+  step is ready until the pass is over.
+- Windows are exact: no valid finish lies outside one, and each second in one is part of some valid
+  finish. The next deadline is just where the first of the remaining windows closes.
 - Timing is only called contradictory if no schedule meets it.
 
-It's checked on every call that a reported cycle closes and that its seconds add up to a conflict.
+These are checked on every call, which crashes if one is false:
+- A reported cycle closes, and its seconds add up to a conflict.
+- No two steps get the same full name, so no two inclusions share one.
 
-These are only tested, most of them on random procedures against a search of every schedule:
-- Reading procedures and logs, expanding inclusions into those limits, and all that's printed.
-- That every second in a window is usable, and that some step is always ready.
-- That a log's ties may come in any order.
-- That no end of a gap in the table could be dropped. It may not be the smallest table possible.
+These are only tested, on random procedures against plain models that share no code with the
+compiler:
+- Reading procedures, including `before` and the numbers of lines, through inclusions in two files.
+- The printed table. A scheduler who has only its text is offered just the enabled steps and times
+  that leave a valid finish, on up to 9 steps. That covers which gaps of 0s make a step wait.
+- That no end of a gap in the table could be dropped. On up to 4 steps, that's also tried by
+  dispatching without it. It may not be the smallest table possible.
+- The printed cycle. Each row says what its line does, and the rows close and add up.
+- What replay prints: each window, which steps are ready and the next deadline, on up to 8 steps.
+- Following a log. Its ties may come in any order, and it stops at just the first line that leaves
+  no valid finish, on up to 6 steps.
+
+The wording of mistakes and violations, and the command line, are tested on examples.
 
 Memory grows with the square of the number of steps. A chain of 1,000 takes 130 MB, compiles in
 under a second, and replays at about 7 ms a line.
