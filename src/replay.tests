@@ -252,3 +252,17 @@ test "a replay stops at just the first line that leaves no valid finish" (seed: 
 
   expect replay.closing().starts_with("Finished")
 }
+
+const tied_chain = "procedure p\nstep a\nstep b\nstep c\nb 0..9 after a\nc 0..9 after b"
+
+test "a step that waits for a held one is told what's really missing" {
+  var replay = begun(tied_chain)
+  _ = replay.enter("5 b")
+  expect replay.enter("5 c") == "5s c is held: a must follow in this second\n\n"
+
+  replay = begun(tied_chain)
+  for line in ["5 c", "5 b"] { _ = replay.enter(line) }
+  expect replay.closing() fails Violation {
+    report: "log:1: c can't happen at 5s: it waits for a\n",
+  }
+}
