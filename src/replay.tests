@@ -266,3 +266,47 @@ test "a step that waits for a held one is told what's really missing" {
     report: "log:1: c can't happen at 5s: it waits for a\n",
   }
 }
+
+// Returns each line up to `last` that leaves a valid finish, whether or not it's in its turn.
+fn right_lines(pass: Pass, last: Int) -> List<(Size, Int)> {
+  var lines = List<(Size, Int)>()
+  for step in pass.pending {
+    for time in pass.now..=last {
+      if pass.after(step, time).finishes.is_possible() { lines.push((step, time)) }
+    }
+  }
+
+  lines
+}
+
+// Returns the steps that any line of the text says are awaited.
+fn asked_for(text: Str) -> List<Size> {
+  text.lines().flat_map(line => {
+    names = line.cut_text("waits for ").1 else line.cut_text("is held: ").1 else ""
+    names.cut_text(" must").0.words().map(name => model.step_number(name.trim_suffix(",")))
+  })
+}
+
+test "whatever has been logged, replay only asks for steps that haven't" (seed: u64) {
+  var rng = random.new(seed)
+  for span in 0..=3 {
+    sample = model.possible(u64(rng.below(1 << 32)), 6, span)
+    var replay = begun(sample.text()), pass = Pass(sample)
+    while not pass.pending.is_empty() {
+      (step, time) = rng.choice(right_lines(pass, pass.now + 4)) else panic("the pass is stuck")
+      pass = pass.after(step, time)
+      var said = replay.enter("{time} {model.step_name(step)}")
+
+      // Whatever comes next may be refused, and so may the end of the log.
+      said.add(replay.closing() catch e { e.report })
+      expect asked_for(said).all(other => pass.pending.has(other))
+      for next in pass.pending {
+        var trial = copy replay
+        _ = trial.enter("{time} {model.step_name(next)}") catch Violation(violation) {
+          expect asked_for(violation.report).all(other => pass.pending.has(other))
+          continue
+        }
+      }
+    }
+  }
+}
