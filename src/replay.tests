@@ -310,3 +310,26 @@ test "whatever has been logged, replay only asks for steps that haven't" (seed: 
     }
   }
 }
+
+test "a held step narrows the windows, as any logged step does" {
+  var replay = begun("""
+    procedure p
+      step lock
+      step transmit
+      step beacon
+      step stop
+      lock 0..60 after start
+      transmit 0..10 after lock
+      stop 20..30 after transmit
+    """)
+
+  _ = replay.enter("5 transmit")
+  expect replay.enter("5 beacon") == """
+    5s beacon
+      lock  5s        ready
+      stop  25s..35s  waits for lock
+      next deadline: lock by 5s
+
+
+    """
+}
