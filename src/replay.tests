@@ -333,3 +333,25 @@ test "a held step narrows the windows, as any logged step does" {
 
     """
 }
+
+// A line that's held gets no screen. One that releases others has a heading for each of them.
+test "a screen takes in every line so far, in whatever order the ties came" (seed: u64) {
+  var rng = random.new(seed)
+  for span in 0..=3 {
+    sample = model.possible(u64(rng.below(1 << 32)), 6, span)
+    var replay = begun(sample.text()), pass = Pass(sample), headed = List<Size>()
+    while not pass.pending.is_empty() {
+      (step, time) = rng.choice(right_lines(pass, pass.now + 4)) else panic("the pass is stuck")
+      pass = pass.after(step, time)
+      answer = replay.enter("{time} {model.step_name(step)}")
+      if answer.contains("is held") { continue }
+
+      lines = answer.lines()
+      done = lines.filter_map(line => line.strip_prefix("{time}s ").map(model.step_number))
+      check_screen(lines[done.size - 1..].join("\n"), pass, done[done.size - 1])
+      headed.append(done)
+    }
+
+    expect headed.sorted() == Pass(sample).pending
+  }
+}
