@@ -36,5 +36,7 @@ SPEC.md is a short brief, so these were decided without the owner.
   touch. Steps that must share a second don't wait for each other.
 - A step that's logged ahead of one that it waits for is held, if some valid finish has both in
   that second. It's a violation if none does, or if the log then ends or moves to another second.
+- A held step counts as logged: later windows allow for its time, and nothing asks for it again. A
+  line that releases held steps gets a heading for each, and then one set of windows.
 - A log may stop before the pass is finished, which exits with 0. It doesn't list `start`.
 - Contradictions and violations go to standard output, and mistakes in the input to standard error.

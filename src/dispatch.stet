@@ -100,7 +100,7 @@ pub spec fn Dispatch.is_enabled(self, step: Size) -> Bool {
   }
 }
 
-fn Dispatch.awaited(self, step: Size) -> List<Size> {
+pub fn Dispatch.awaited(self, step: Size) -> List<Size> {
   claim result.is_empty() == @is_enabled(step)
 
   @table.links

@@ -119,6 +119,64 @@ pub proof fn next_deadline_is_exact(dispatch: Dispatch, time: Int) {
   }
 }
 
+// Returns each step's window, given that the `held` steps happen now, though they aren't recorded.
+pub fn windows_with(dispatch: Dispatch, held: [Size]) -> List<Window> {
+  claim result.size == dispatch.step_count()
+
+  // No valid finish that does them now is outside the windows.
+  claim every schedule: List<Int> {
+    if finishes_with(dispatch, held, schedule) {
+      every step, window in result {
+        window.earliest <= schedule[step] and is_within(schedule[step], window.latest)
+      }
+    }
+  }
+
+  // Doing each step as its window opens is such a finish, and each second in a window is part of
+  // one.
+  claim finishes_with(dispatch, held, result.map(window => window.earliest))
+  claim every step in 0..result.size {
+    every time: Int {
+      if result[step].earliest <= time and is_within(time, result[step].latest) {
+        finishes_with(dispatch, held, finish_with(dispatch, windows(dispatch), step, time))
+          and finish_with(dispatch, windows(dispatch), step, time)[step] == time
+      }
+    }
+  }
+
+  all = windows(dispatch)
+  if not held.all(step => all[step].earliest == dispatch.progress.now) {
+    panic("a step is only held inside its window")
+  }
+
+  List.filled_by(all.size, step => narrowed(dispatch, held, step, all[step]))
+}
+
+spec fn finishes_with(dispatch: Dispatch, held: [Size], schedule: [Int]) -> Bool {
+  dispatch.is_valid_finish(schedule)
+    and every step in held { schedule.get(step) == dispatch.progress.now }
+}
+
+// A held step is as early as it could be, so it only closes other windows sooner.
+fn narrowed(dispatch: Dispatch, held: [Size], step: Size, window: Window) -> Window {
+  claim result.earliest == window.earliest and is_within(result.latest, window.latest)
+  claim every other in held {
+    is_within(result.latest, joined(dispatch.progress.now, dispatch.distance(other, step)))
+  }
+
+  claim result.latest == window.latest or any other in held {
+    result.latest == joined(dispatch.progress.now, dispatch.distance(other, step))
+  }
+
+  var time = window.latest
+  for other in held {
+    limit = dispatch.progress.now + (dispatch.distance(other, step) else continue)
+    time = min(time else limit, limit)
+  }
+
+  Window { ..window, latest: time }
+}
+
 // Returns why a pending step can't be next at that time, even if others may share its second.
 pub fn obstacle(dispatch: Dispatch, step: Size, time: Int) -> Refusal? {
   require step < dispatch.step_count()

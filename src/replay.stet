@@ -1,7 +1,7 @@
 // Follows a log of actual times, a line at a time, and says what remains after each.
 import unicode
 import ./bounds { start }
-import ./dispatch { Dispatch, Refusal }
+import ./dispatch { Deadline, Dispatch, Refusal }
 import ./forecast { Window }
 import ./plan { Plan }
 import ./seconds { Range }
@@ -30,7 +30,7 @@ pub fn Replay.new(take plan: Plan, take table: Table) -> Replay {
   Replay { plan, order: table_report.step_order(table), dispatch: Dispatch(table) }
 }
 
-pub fn Replay.opening(self) -> Text { @state_after(start) }
+pub fn Replay.opening(self) -> Text { @heading(start) + @screen() }
 
 // Takes a line such as "1m5s lock", and returns what to print for it.
 pub fn Replay.follow(edit self, line: Str, location: Location) -> Text {
@@ -38,7 +38,8 @@ pub fn Replay.follow(edit self, line: Str, location: Location) -> Text {
   if @held.first()?.time != entry.time { @check_nothing_is_held() }
   if @ties_awaited(entry) is some(steps) {
     @hold(entry)
-    return "{entry.time}s {@plan.steps[entry.step]} is held: {@names(steps)} must follow in this second\n\n"
+    names = @names(@missing(steps))
+    return "{entry.time}s {@plan.steps[entry.step]} is held: {names} must follow in this second\n\n"
   }
 
   @held.push(entry)
@@ -49,15 +50,15 @@ pub fn Replay.follow(edit self, line: Str, location: Location) -> Text {
       fail Violation { report: output + @violation_text(next, refusal) }
     }
 
-    output.add(@state_after(next.step))
+    output.add(@heading(next.step))
   }
 
-  output
+  output + @screen()
 }
 
 pub fn Replay.closing(self) -> Text {
   @check_nothing_is_held()
-  left = @pending().size
+  left = @unlogged().size
   if left == 0 {
     return "Finished at {@dispatch.progress.now}s, with every constraint met.\n"
   }
@@ -90,7 +91,7 @@ fn Replay.ties_awaited(self, entry: Entry) -> List<Size>? {
 }
 
 fn Replay.hold(edit self, entry: Entry) {
-  if @held.any(other => other.step == entry.step) {
+  if @is_held(entry.step) {
     fail Violation { report: @violation_text(entry, :already_done(entry.time)) }
   }
 
@@ -112,41 +113,69 @@ fn Replay.violation_text(self, entry: Entry, refusal: Refusal) -> Text {
     + "{@explain(refusal, entry.step)}\n"
 }
 
-fn Replay.pending(self) -> List<Size> {
-  @order.filter(step => not @dispatch.progress.is_done(step))
+fn Replay.is_held(self, step: Size) -> Bool { @held.any(entry => entry.step == step) }
+
+fn Replay.unlogged(self) -> List<Size> {
+  @order.filter(step => not @dispatch.progress.is_done(step) and not @is_held(step))
 }
 
-fn Replay.state_after(self, last: Size) -> Text {
-  windows = forecast.windows(@dispatch)
-  var rows = List<List<Text>>()
-  for step in @pending() {
-    rows.push(["  {@plan.steps[step]}", window_text(windows[step]), @status(step, windows[step])])
+// A held step is already in the log, so this puts what it waits for in its place.
+fn Replay.missing(self, awaited: [Size]) -> List<Size> {
+  var missing = List<Size>(), seen = Set.of(awaited), unvisited = copy awaited
+  while unvisited.pop() is some(step) {
+    if not @is_held(step) {
+      missing.push(step)
+      continue
+    }
+
+    for other in @dispatch.awaited(step) {
+      if not seen.has(other) { unvisited.push(other) }
+      seen.add(other)
+    }
   }
 
-  heading = "{@dispatch.progress.now}s {@plan.steps[last]}\n"
-  deadline = @dispatch.next_deadline().map(next => {
-    "  next deadline: {@plan.steps[next.step]} by {next.time}s\n"
-  })
+  missing
+}
 
-  heading + unicode.format_table(rows, []) + (deadline else "") + "\n"
+fn Replay.heading(self, step: Size) -> Text { "{@dispatch.progress.now}s {@plan.steps[step]}\n" }
+
+// Shows what remains after every line so far, including those that are held.
+fn Replay.screen(self) -> Text {
+  windows = forecast.windows_with(@dispatch, @held.map(entry => entry.step))
+  deadline = @next_deadline()
+  rows: List<List<Text>> = @unlogged().map(step => [
+    "  {@plan.steps[step]}",
+    window_text(windows[step]),
+    @status(step, windows[step], deadline),
+  ])
+
+  footer = deadline.map(next => "  next deadline: {@plan.steps[next.step]} by {next.time}s\n")
+  unicode.format_table(rows, []) + (footer else "") + "\n"
+}
+
+// Whatever a held step waits for is due in this second, and no deadline can be sooner.
+fn Replay.next_deadline(self) -> Deadline? {
+  entry = @held.first() else return @dispatch.next_deadline()
+  step = @missing([entry.step]).min() else panic("an entry is only held while it waits")
+  Deadline { step, time: entry.time }
 }
 
 // A step is ready if it could be the very next one.
-fn Replay.status(self, step: Size, window: Window) -> Text {
-  match @dispatch.refusal(step, window.earliest) {
-    none => "ready"
-    some(:waits_for(steps)) => "waits for {@names(steps)}"
-    some(:passes(deadline)) => "waits for {@plan.steps[deadline.step]}"
-    some(:already_done(_) | :in_the_past | :too_early) =>
-      panic("the window of a pending step is open")
+fn Replay.status(self, step: Size, window: Window, deadline: Deadline?) -> Text {
+  awaited = @missing(@dispatch.awaited(step))
+  if not awaited.is_empty() { return "waits for {@names(awaited)}" }
+  if deadline is some(next) and window.earliest > next.time {
+    return "waits for {@plan.steps[next.step]}"
   }
+
+  "ready"
 }
 
 fn Replay.explain(self, refusal: Refusal, step: Size) -> Text {
   match refusal {
     :already_done(time) => "it already happened at {time}s"
     :in_the_past => "the log has already reached {@dispatch.progress.now}s"
-    :waits_for(steps) => "it waits for {@names(steps)}"
+    :waits_for(steps) => "it waits for {@names(@missing(steps))}"
     :too_early => "its window opens at {forecast.windows(@dispatch)[step].earliest}s"
     :passes(deadline) if deadline.step == step => "its window closed at {deadline.time}s"
     :passes(deadline) => "{@plan.steps[deadline.step]} was due by {deadline.time}s"
