@@ -1,13 +1,19 @@
 // Decides whether a step may happen next, from the table's links alone.
 import ./bounds { meets_all, start }
 import ./distances { is_within }
-import ./links { honors_all, keeps_waits, waits_for }
+import ./links { Link, honors_all, keeps_waits, waits_for }
 import ./progress { Progress, continues }
 import ./table { Table }
 
-pub type Dispatch { pub readonly table: Table, pub readonly progress: Progress }
+pub type Dispatch {
+  pub readonly table: Table,
+  pub readonly progress: Progress,
+  waits: List<List<Link>>,  // Each step's own, so that asking about one doesn't read the table.
+}
   claim @progress.times.size == @table.distances.step_count
   claim honors_all(@progress, @table.links)
+  claim @waits.size == @table.distances.step_count
+  claim every step, own in @waits { own == waits_of(@table.links, step) }
 
 pub data Deadline { step: Size, time: Int }
 
@@ -24,9 +30,15 @@ pub fn Dispatch.new(take table: Table) -> Dispatch {
   claim result.progress.times.get(start) == some(0) and result.progress.now == 0
   claim every step, time in result.progress.times { step == start or time is none }
 
-  var dispatch = Dispatch { progress: Progress(table.distances.step_count), table }
+  step_count = table.distances.step_count
+  waits = List.filled_by(step_count, step => waits_of(table.links, step))
+  var dispatch = Dispatch { progress: Progress(step_count), waits, table }
   dispatch.record(start, 0) catch _ { panic("no step comes before start") }
   dispatch
+}
+
+fn waits_of(all: [Link], step: Size) -> List<Link> {
+  all.filter(link => link.from == step and link.waits)
 }
 
 pub fn Dispatch.step_count(self) -> Size { @table.distances.step_count }
@@ -103,9 +115,7 @@ pub spec fn Dispatch.is_enabled(self, step: Size) -> Bool {
 pub fn Dispatch.awaited(self, step: Size) -> List<Size> {
   claim result.is_empty() == @is_enabled(step)
 
-  @table.links
-    .filter(link => link.from == step and link.waits and not @progress.is_done(link.to))
-    .map(link => link.to)
+  @waits[step].filter(link => not @progress.is_done(link.to)).map(link => link.to)
 }
 
 fn Dispatch.is_too_early(self, step: Size, time: Int) -> Bool {

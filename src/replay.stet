@@ -3,6 +3,7 @@ import unicode
 import ./bounds { start }
 import ./dispatch { Deadline, Dispatch, Refusal }
 import ./forecast { Window }
+import ./links
 import ./plan { Plan }
 import ./seconds { Range }
 import ./source { Location, Mistake }
@@ -20,7 +21,7 @@ pub type Replay {
   order: List<Size>,
 
   // A log may list one second's steps in any order, so these are kept until their turn comes.
-  held: List<Entry> = [],
+  held: Map<Size, Entry> = Map(),
 }
 
 // A step that the procedure doesn't allow at that time.
@@ -35,17 +36,17 @@ pub fn Replay.opening(self) -> Text { @heading(start) + @screen() }
 // Takes a line such as "1m5s lock", and returns what to print for it.
 pub fn Replay.follow(edit self, line: Str, location: Location) -> Text {
   entry = @parse_entry(line, location) else return ""
-  if @held.first()?.time != entry.time { @check_nothing_is_held() }
+  if @first_held()?.time != entry.time { @check_nothing_is_held() }
   if @ties_awaited(entry) is some(steps) {
     @hold(entry)
-    names = @names(@missing(steps))
+    names = @names(@missing(entry.step, steps))
     return "{entry.time}s {@plan.steps[entry.step]} is held: {names} must follow in this second\n\n"
   }
 
-  @held.push(entry)
+  @held[entry.step] = entry
   var output = ""
-  while @held.find_where(each_held => @ties_awaited(each_held) is none) is some(index) {
-    next = @held.remove(index)
+  while @held.values().first_where(each_held => @ties_awaited(each_held) is none) is some(next) {
+    @held.retain((step, _) => step != next.step)
     @dispatch.record(next.step, next.time) catch refusal {
       fail Violation { report: output + @violation_text(next, refusal) }
     }
@@ -91,7 +92,7 @@ fn Replay.ties_awaited(self, entry: Entry) -> List<Size>? {
 }
 
 fn Replay.hold(edit self, entry: Entry) {
-  if @is_held(entry.step) {
+  if @held.has(entry.step) {
     fail Violation { report: @violation_text(entry, :already_done(entry.time)) }
   }
 
@@ -99,11 +100,11 @@ fn Replay.hold(edit self, entry: Entry) {
     fail Violation { report: @violation_text(entry, refusal) }
   }
 
-  @held.push(entry)
+  @held[entry.step] = entry
 }
 
 fn Replay.check_nothing_is_held(self) {
-  entry = @held.first() else return
+  entry = @first_held() else return
   steps = @ties_awaited(entry) else panic("an entry is only held while it waits")
   fail Violation { report: @violation_text(entry, :waits_for(steps)) }
 }
@@ -113,35 +114,24 @@ fn Replay.violation_text(self, entry: Entry, refusal: Refusal) -> Text {
     + "{@explain(refusal, entry.step)}\n"
 }
 
-fn Replay.is_held(self, step: Size) -> Bool { @held.any(entry => entry.step == step) }
+fn Replay.first_held(self) -> Entry? { @held.values().first() }
 
 fn Replay.unlogged(self) -> List<Size> {
-  @order.filter(step => not @dispatch.progress.is_done(step) and not @is_held(step))
+  @order.filter(step => not @dispatch.progress.is_done(step) and not @held.has(step))
 }
 
-// A held step is already in the log, so this puts what it waits for in its place.
-fn Replay.missing(self, awaited: [Size]) -> List<Size> {
-  var missing = List<Size>(), seen = Set.of(awaited), unvisited = copy awaited
-  while unvisited.pop() is some(step) {
-    if not @is_held(step) {
-      missing.push(step)
-      continue
-    }
-
-    for other in @dispatch.awaited(step) {
-      if not seen.has(other) { unvisited.push(other) }
-      seen.add(other)
-    }
-  }
-
-  missing
+// Returns the steps to name as awaited. A held one is already in the log, so past that it's all
+// that `step` still waits for, directly or not.
+fn Replay.missing(self, step: Size, awaited: [Size]) -> List<Size> {
+  if not awaited.any(other => @held.has(other)) { return awaited }
+  @unlogged().filter(other => links.between(@dispatch.table.distances, step, other)?.waits == true)
 }
 
 fn Replay.heading(self, step: Size) -> Text { "{@dispatch.progress.now}s {@plan.steps[step]}\n" }
 
 // Shows what remains after every line so far, including those that are held.
 fn Replay.screen(self) -> Text {
-  windows = forecast.windows_with(@dispatch, @held.map(entry => entry.step))
+  windows = forecast.windows_with(@dispatch, @held.keys())
   deadline = @next_deadline()
   rows: List<List<Text>> = @unlogged().map(step => [
     "  {@plan.steps[step]}",
@@ -155,14 +145,15 @@ fn Replay.screen(self) -> Text {
 
 // Whatever a held step waits for is due in this second, and no deadline can be sooner.
 fn Replay.next_deadline(self) -> Deadline? {
-  entry = @held.first() else return @dispatch.next_deadline()
-  step = @missing([entry.step]).min() else panic("an entry is only held while it waits")
+  entry = @first_held() else return @dispatch.next_deadline()
+  awaited = @missing(entry.step, @dispatch.awaited(entry.step))
+  step = awaited.first() else panic("an entry is only held while it waits")
   Deadline { step, time: entry.time }
 }
 
 // A step is ready if it could be the very next one.
 fn Replay.status(self, step: Size, window: Window, deadline: Deadline?) -> Text {
-  awaited = @missing(@dispatch.awaited(step))
+  awaited = @missing(step, @dispatch.awaited(step))
   if not awaited.is_empty() { return "waits for {@names(awaited)}" }
   if deadline is some(next) and window.earliest > next.time {
     return "waits for {@plan.steps[next.step]}"
@@ -175,7 +166,7 @@ fn Replay.explain(self, refusal: Refusal, step: Size) -> Text {
   match refusal {
     :already_done(time) => "it already happened at {time}s"
     :in_the_past => "the log has already reached {@dispatch.progress.now}s"
-    :waits_for(steps) => "it waits for {@names(@missing(steps))}"
+    :waits_for(steps) => "it waits for {@names(@missing(step, steps))}"
     :too_early => "its window opens at {forecast.windows(@dispatch)[step].earliest}s"
     :passes(deadline) if deadline.step == step => "its window closed at {deadline.time}s"
     :passes(deadline) => "{@plan.steps[deadline.step]} was due by {deadline.time}s"
