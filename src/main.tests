@@ -151,3 +151,14 @@ test "a damaged file never crashes the compiler" (position: u16, new_byte: u8?) 
     expect run_command("compile damaged").exit_code is 0 | 1 | 2
   })
 }
+
+test "a comment doesn't hide the lines after a lone carriage return" with scenarios {
+  message = "a line ends with a carriage return alone: use LF or CR LF"
+  with_tool(() => {
+    write_file("old", "procedure p\nstep a\nstep b  # Transmit.\rb 5s after a\n")
+    expect run_command("compile old") == bad_input("old:3: {message}")
+
+    outcome = run_command("replay pass library", input: "# Monday.\r99 rise\r")
+    expect (outcome.exit_code, outcome.stderr) == (2, "timeline: standard input:1: {message}\n")
+  })
+}
