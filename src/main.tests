@@ -162,3 +162,36 @@ test "a comment doesn't hide the lines after a lone carriage return" with scenar
     expect (outcome.exit_code, outcome.stderr) == (2, "timeline: standard input:1: {message}\n")
   })
 }
+
+type LineEnd = lf | cr_lf | cr
+
+// Gives each line a comment, and one of the endings, in turn.
+fn with_endings(text: Str, endings: [LineEnd]) -> Text {
+  var changed = ""
+  for index, line in text.lines() {
+    changed.add("{line}  # A comment.")
+    changed.add(match endings[index % endings.size] {
+      :lf => "\n"
+      :cr_lf => "\r\n"
+      :cr => "\r"
+    })
+  }
+
+  changed
+}
+
+test "however lines end, each is read or the input is refused" (endings: [LineEnd; 4])
+    with scenarios {
+  (source, log) = ("{pass}\n{library}", "12s rise\n20s dump.begin\n2m dump.stop\n")
+  with_tool(() => {
+    write_file("plain", source)
+    write_file("mixed", with_endings(source, endings))
+    expected = run_command("replay plain", input: log)
+    for outcome in [
+      run_command("replay mixed", input: log),
+      run_command("replay plain", input: with_endings(log, endings)),
+    ] {
+      expect outcome == expected or (endings.has(:cr) and outcome.exit_code == 2)
+    }
+  })
+}
