@@ -24,6 +24,7 @@ SPEC.md is a short brief, so these were decided without the owner.
 6. Each inclusion of a procedure brings all of its constraints, on its own copy of the steps.
 
 ## Other rules
+- Lines end with LF or CR LF. A carriage return in the middle of a line is a mistake.
 - A name has letters from a to z in either case, digits, `_` and `-`. It can't be `start`, and a
   procedure uses it for only one step or inclusion.
 - A gap may name a step that's declared below it, or one at any depth of inclusion, but not one of

@@ -69,7 +69,7 @@ pub fn Replay.closing(self) -> Text {
 
 // Returns none for a line that's blank or only a comment.
 fn Replay.parse_entry(self, line: Str, location: Location) -> Entry? {
-  words = source.words(line)
+  words = source.words(line, location)
   if words.is_empty() { return none }
 
   [time_text, name] = words

@@ -8,7 +8,18 @@ pub fn Location.text(self) -> Text { "{@file}:{@line}" }
 pub data Mistake { location: Location, message: Text }
 
 // Returns a line's words, leaving out any comment.
-pub fn words(line: Str) -> List<Str> { line.cut('#').0.words().list() }
+pub fn words(line: Str, location: Location) -> List<Str> {
+  // An editor shows what follows as a line of its own, which a comment would hide.
+  if line.trim().has('\r') {
+    fail Mistake { location, message: "a line ends with a carriage return alone: use LF or CR LF" }
+  }
 
-expect words("  step\tlock# the carrier") == ["step", "lock"]
-expect words(" # only a comment").is_empty()
+  line.cut('#').0.words().list()
+}
+
+test "a line's words are split by any blanks, and end at a comment" {
+  location = Location { file: "f", line: 1 }
+  expect words("  step\tlock# the carrier", location) == ["step", "lock"]
+  expect words(" # only a comment", location).is_empty()
+  expect words("\rstep lock # A stray return hides nothing.\r", location) == ["step", "lock"]
+}

@@ -24,7 +24,7 @@ pub fn Library.add_file(edit self, file: Str, text: Str) {
   var current: Text? = none
   for index, line in text.trim_prefix("\u{feff}").lines() {
     location = Location { file, line: index + 1 }
-    match source.words(line) {
+    match source.words(line, location) {
       [] => {}
       ["procedure", name] => {
         @add_procedure(name, location)
