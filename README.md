@@ -68,7 +68,8 @@ standard input, and each line is answered as it arrives:
       next deadline: science.begin by 79s
 
 A `ready` step can be next, at any time in its window up to the next deadline. The replay stops at
-the first line that leaves no valid finish, and says why.
+the first line that leaves no valid finish, and says why. One second's steps may come in any order:
+a step that's logged ahead of one that it waits for is `held` until that one follows.
 
 ## What's proved, and what isn't
 
@@ -77,18 +78,20 @@ calls that return, so they don't rule out a crash. These are proved:
 - A procedure is compiled from exactly the limits that its lines give, with all of each inclusion's
   on that copy's steps. Each limit is kept with the line that gives it.
 - An enabled step is accepted at any time in its window that passes no deadline. After any accepted
-  steps, doing the rest as their windows open meets every limit. Steps are accepted by the table's
-  gaps and first windows alone, so the table is enough.
+  steps, doing the rest as their windows open meets every limit.
+- The table is enough: keeping to its gaps and first windows keeps to every gap that it leaves out.
 - The next step of a valid finish is never refused, unless it waits for others in the same second.
   One of that second's steps is always enabled, so every valid finish can be dispatched, and some
   step is ready until the pass is over.
 - Windows are exact: no valid finish lies outside one, and each second in one is part of some valid
-  finish. The next deadline is just where the first of the remaining windows closes.
+  finish. That's so while steps are held, too. When none is, the next deadline is just where the
+  first of the remaining windows closes.
 - Timing is only called contradictory if no schedule meets it.
 
 These are checked on every call, which crashes if one is false:
 - A reported cycle closes, and its seconds add up to a conflict.
 - No two steps get the same full name, so no two inclusions share one.
+- A held step's window is open in the second that it was logged for.
 
 These are only tested, on random procedures against plain models that share no code with the
 compiler:
@@ -99,10 +102,12 @@ compiler:
   dispatching without it. It may not be the smallest table possible.
 - The printed cycle. Each row says what its line does, and the rows close and add up.
 - What replay prints: each window, which steps are ready and the next deadline, on up to 8 steps.
+  With held steps it's up to 6, and no step that's in the log is asked for again.
 - Following a log. Its ties may come in any order, and it stops at just the first line that leaves
   no valid finish, on up to 6 steps.
 
-The wording of mistakes and violations, and the command line, are tested on examples.
+The wording of mistakes and violations, line endings and the command line are tested on examples.
 
 Memory grows with the square of the number of steps. A chain of 1,000 takes 130 MB, compiles in
-under a second, and replays at about 7 ms a line.
+under a second, and replays at about 2 ms a line. If the table needs a gap between every two of
+them, that's about 5 seconds, and 10 ms a line.
