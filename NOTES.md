@@ -3,25 +3,16 @@
 ## Open questions
 SPEC.md is a short brief, so these were decided without the owner.
 
-- **Does a gap of zero fix the order within a second?** Here it does for dispatch, and not for a
-  log. With `b 0s..10s after a`, b isn't enabled until a is done, or "transmit" would be offered
-  before "lock". But a log that gives both the same time may list them in either order.
 - **Should that order come from the timing, or only from the gaps as written?** Here it's the
   timing, which cuts both ways. If other limits force lock and transmit into one second, both are
   offered at once, though a gap says `transmit 0s..10s after lock`. And windows that only touch
   make waits that nobody wrote: 50 steps in `0s..60s` and 50 in `60s..120s` get 2,500 gaps. Going by
   the written gaps would keep the first order and drop those 2,500.
-- **What is time zero?** Here it's `start`, which every procedure shares, and no step comes before
-  it. A step that has to precede the satellite's rise needs the rise to be a later step.
-- **Should a replay go on after a broken constraint?** Here it stops, since no window after that
-  point could promise a valid finish.
 - **Should a mistyped log line end a replay?** Here it does, even at a terminal, so an operator has
   to type the pass again. It could complain, go on, and exit with 2 at the end.
 - **How large may a procedure be?** Here there's no limit. Procedures that each include the next
   twice double at every level: 13 levels make 8,192 steps and take 650 MB, and each further level
   takes four times that. Even with no steps, 24 levels take 9 seconds. A limit would refuse these.
-- **Are some times out of the operator's hands?** Here none are. The promise of a valid finish
-  doesn't say that the satellite will lock inside its window.
 
 ## Rules that must always hold
 1. If I do an enabled step inside its window, without passing another step's deadline, I can still
@@ -34,6 +25,8 @@ SPEC.md is a short brief, so these were decided without the owner.
 6. Each inclusion of a procedure brings all of its constraints, on its own copy of the steps.
 
 ## Other rules
+- Every step's time is the operator's to choose. The promise of a valid finish doesn't say that the
+  satellite will lock inside its window.
 - Lines end with LF or CR LF. A carriage return in the middle of a line is a mistake.
 - A name has letters from a to z in either case, digits, `_` and `-`. It can't be `start`, and a
   procedure uses it for only one step or inclusion.
