@@ -28,8 +28,7 @@ test "a window holds just the times that some valid finish has" (seed: u64) {
         == Set.of(List.filled_by(last - first + 1, offset => first + offset))
     }
 
-    enabled =
-      pending.filter(step => not pending.any(other => model.has_to_follow(all, step, other)))
+    enabled = pending.filter(step => not pending.any(other => sample.has_to_follow(step, other)))
     next = enabled.min_by(step => actual[step]) else panic("some step is enabled")
     dispatch.record(next, actual[next])
     finishes = model.with_next(finishes, pending, next, actual[next])

@@ -28,9 +28,34 @@ pub fn possible(seed: u64, max_steps: Int, span: Int) -> Sample {
   Sample { step_count, gaps }
 }
 
-// Every step has a deadline, so that `schedules` can list them all.
-pub fn small(seed: u64) -> Sample {
-  var sample = possible(seed, 4, horizon)
+// It can be carried out by `horizon`. Exact gaps force many steps into the same seconds, and gaps
+// of zero, worded from either side, put some of those in order.
+pub fn tight(seed: u64, max_steps: Int) -> Sample {
+  var rng = random.new(seed), gaps = List<SampleGap>()
+  step_count = 2 + max(rng.below(max_steps), rng.below(max_steps))
+  span = 1 + rng.below(3)
+  hidden = List.filled_by(step_count, step => if step == 0 { 0 } else { rng.below(span + 1) })
+  for _ in 0..step_count + rng.below(step_count) {
+    (step, anchor) = (rng.below(step_count), rng.below(step_count))
+    actual = hidden[step] - hidden[anchor]
+    var gap = SampleGap { step, earliest: actual, latest: actual, anchor }
+    match rng.below(if actual == 0 { 5 } else { 12 }) {
+      0 | 1 => gap.earliest = none
+      2 | 3 => gap.latest = none
+      else => {}
+    }
+
+    gaps.push(gap)
+  }
+
+  Sample { step_count, gaps }
+}
+
+pub fn small(seed: u64) -> Sample { possible(seed, 4, horizon).with_deadlines() }
+
+// Gives every step a deadline, so that `schedules` can list them all.
+pub fn Sample.with_deadlines(self) -> Sample {
+  var sample = self
   for step in 1..sample.step_count {
     sample.gaps.push(SampleGap { step, earliest: none, latest: horizon, anchor: 0 })
   }
@@ -83,12 +108,6 @@ pub fn Sample.schedules(self) -> List<List<Int>> {
   all.filter(schedule => @is_valid(schedule))
 }
 
-// Says whether `step` is never before `other`, and sometimes after it.
-pub fn has_to_follow(schedules: [List<Int>], step: Size, other: Size) -> Bool {
-  schedules.all(times => times[step] >= times[other])
-    and schedules.any(times => times[step] > times[other])
-}
-
 // Returns the schedules in which `step` happens at `time`, and no pending step comes before it.
 pub fn with_next(
   schedules: [List<Int>],
@@ -123,9 +142,27 @@ fn Sample.allows(self, gap: SampleGap) -> Bool {
   Sample { step_count: @step_count, gaps: @gaps + [gap] }.is_possible()
 }
 
+pub fn Sample.is_always_later(self, step: Size, other: Size) -> Bool {
+  not @allows(SampleGap { step, earliest: none, latest: 0, anchor: other })
+}
+
+// Says whether a chain of gaps, each by its own range, puts `step` no earlier than `other`.
+fn Sample.is_written_after(self, step: Size, other: Size) -> Bool {
+  var reached: List<Size> = [step]
+  for _ in 0..@step_count {
+    for gap in @gaps {
+      if gap.step == 0 or gap.anchor == 0 { continue }
+      if reached.has(gap.step) and (gap.earliest else -1) >= 0 { reached.push_unique(gap.anchor) }
+      if reached.has(gap.anchor) and (gap.latest else 1) <= 0 { reached.push_unique(gap.step) }
+    }
+  }
+
+  reached.has(other)
+}
+
 pub fn Sample.has_to_follow(self, step: Size, other: Size) -> Bool {
-  not @allows(SampleGap { step, earliest: none, latest: -1, anchor: other })
-    and @allows(SampleGap { step, earliest: 1, latest: none, anchor: other })
+  @is_always_later(step, other)
+    or (@is_written_after(step, other) and not @is_written_after(other, step))
 }
 
 // A pass that's under way.
@@ -181,7 +218,15 @@ test "putting steps off agrees with trying every schedule" (seed: u64) {
     }
 
     for other in 0..sample.step_count {
-      expect sample.has_to_follow(step, other) == has_to_follow(all, step, other)
+      expect sample.is_always_later(step, other) == all.all(times => times[step] > times[other])
     }
   }
+}
+
+test "plenty of tight samples have a step that waits for one whose second it has to share" {
+  samples = List.filled_by(100, seed => tight(u64(seed), 9))
+  expect 25 <= samples.count(sample => sample.gaps.any(gap => {
+    sample.has_to_follow(gap.step, gap.anchor)
+      and not sample.allows(SampleGap { ..gap, earliest: 1, latest: none })
+  }))
 }

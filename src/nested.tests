@@ -101,7 +101,10 @@ fn gap(edit rng: random.Rng, steps: [Text]) -> Draft {
   }
 }
 
-pub fn Meaning.is_possible(self) -> Bool {
+pub fn Meaning.is_possible(self) -> Bool { @sample().is_possible() }
+
+// Numbers the steps from 1.
+pub fn Meaning.sample(self) -> Sample {
   names = [Text("start")] + @steps
   gaps = @facts.map(fact => {
     (some(step), some(anchor)) =
@@ -109,7 +112,7 @@ pub fn Meaning.is_possible(self) -> Bool {
     SampleGap { step, earliest: fact.least, latest: none, anchor }
   })
 
-  Sample { step_count: names.size, gaps }.is_possible()
+  Sample { step_count: names.size, gaps }
 }
 
 test "plenty are possible, plenty aren't, and plenty have a `before` two inclusions deep" {

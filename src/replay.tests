@@ -215,7 +215,7 @@ fn check_screen(screen: Str, pass: Pass, last: Size) {
 test "each screen has exactly the usable windows, the ready steps and the next deadline" (
   seed: u64,
 ) {
-  sample = model.possible(seed, 8, 8)
+  sample = each(model.possible(seed, 8, 8), model.tight(seed, 8))
   var replay = begun(sample.text()), pass = Pass(sample), rng = random.new(seed)
   check_screen(replay.opening(), pass, start)
   while not pass.pending.is_empty() {
@@ -232,7 +232,7 @@ fn Replay.accepts(edit self, step: Size, time: Int) -> Bool {
 
 // Tries every line, and goes on with one that was accepted, which may be ahead of its turn.
 test "a replay stops at just the first line that leaves no valid finish" (seed: u64) {
-  sample = model.possible(seed, 6, 4)
+  sample = each(model.possible(seed, 6, 4), model.tight(seed, 6))
   var replay = begun(sample.text()), pass = Pass(sample), rng = random.new(seed)
   while not pass.pending.is_empty() {
     var lines = List<(Size, Int)>()
@@ -287,10 +287,19 @@ fn asked_for(text: Str) -> List<Size> {
   })
 }
 
+fn samples_with_ties(edit rng: random.Rng) -> List<model.Sample> {
+  var samples = List<model.Sample>()
+  for span in 0..=3 {
+    seed = u64(rng.below(1 << 32))
+    samples.append([model.possible(seed, 6, span), model.tight(seed, 6)])
+  }
+
+  samples
+}
+
 test "whatever has been logged, replay only asks for steps that haven't" (seed: u64) {
   var rng = random.new(seed)
-  for span in 0..=3 {
-    sample = model.possible(u64(rng.below(1 << 32)), 6, span)
+  for sample in samples_with_ties(edit rng) {
     var replay = begun(sample.text()), pass = Pass(sample)
     while not pass.pending.is_empty() {
       (step, time) = rng.choice(right_lines(pass, pass.now + 4)) else panic("the pass is stuck")
@@ -337,8 +346,7 @@ test "a held step narrows the windows, as any logged step does" {
 // A line that's held gets no screen. One that releases others has a heading for each of them.
 test "a screen takes in every line so far, in whatever order the ties came" (seed: u64) {
   var rng = random.new(seed)
-  for span in 0..=3 {
-    sample = model.possible(u64(rng.below(1 << 32)), 6, span)
+  for sample in samples_with_ties(edit rng) {
     var replay = begun(sample.text()), pass = Pass(sample), headed = List<Size>()
     while not pass.pending.is_empty() {
       (step, time) = rng.choice(right_lines(pass, pass.now + 4)) else panic("the pass is stuck")

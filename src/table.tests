@@ -57,11 +57,12 @@ fn follow(edit reach: [Int?], path_links: [Link]) {
 
 test "no link in the table can be spared" (first_seed: u32) {
   for seed in u64(first_seed) * 20..u64(first_seed) * 20 + 20 {
-    sample = model.possible(seed, 9, 2 + Int(seed % 9))
-    table = table_of(sample.text())
-    for link in table.links {
-      others = table.links.filter(other => other != link)
-      expect link.is_window() or not can_dispatch_without(others, link, sample.step_count)
+    for sample in [model.possible(seed, 9, 2 + Int(seed % 9)), model.tight(seed, 12)] {
+      table = table_of(sample.text())
+      for link in table.links {
+        others = table.links.filter(other => other != link)
+        expect link.is_window() or not can_dispatch_without(others, link, sample.step_count)
+      }
     }
   }
 }

@@ -86,15 +86,19 @@ test "the printed table alone offers just the moves that leave a valid finish" (
   var rng = random.new(seed)
   for span in 2..=8 {
     dispatch_from_print(model.possible(u64(rng.below(1 << 32)), 9, span), edit rng)
+    dispatch_from_print(model.tight(u64(rng.below(1 << 32)), 9), edit rng)
   }
 }
 
 test "a scheduler who overlooks any end of a printed gap can go wrong" (seed: u64) {
   var rng = random.new(seed)
   for _ in 0..5 {
-    scheduler = Scheduler(printed(model.small(u64(rng.below(1 << 32))).text()))
-    for careless in scheduler.with_an_end_dropped() {
-      expect careless.can_differ_from(scheduler, model.horizon)
+    drawn = u64(rng.below(1 << 32))
+    for sample in [model.small(drawn), model.tight(drawn, 4).with_deadlines()] {
+      scheduler = Scheduler(printed(sample.text()))
+      for careless in scheduler.with_an_end_dropped() {
+        expect careless.can_differ_from(scheduler, model.horizon)
+      }
     }
   }
 }
