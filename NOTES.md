@@ -3,11 +3,6 @@
 ## Open questions
 SPEC.md is a short brief, so these were decided without the owner.
 
-- **Should that order come from the timing, or only from the gaps as written?** Here it's the
-  timing, which cuts both ways. If other limits force lock and transmit into one second, both are
-  offered at once, though a gap says `transmit 0s..10s after lock`. And windows that only touch
-  make waits that nobody wrote: 50 steps in `0s..60s` and 50 in `60s..120s` get 2,500 gaps. Going by
-  the written gaps would keep the first order and drop those 2,500.
 - **Should a mistyped log line end a replay?** Here it does, even at a terminal, so an operator has
   to type the pass again. It could complain, go on, and exit with 2 at the end.
 - **How large may a procedure be?** Here there's no limit. Procedures that each include the next
@@ -23,6 +18,8 @@ SPEC.md is a short brief, so these were decided without the owner.
 5. A procedure is called contradictory only if it can't be carried out. Then I'm shown a cycle of
    my own constraints whose seconds add up to the conflict.
 6. Each inclusion of a procedure brings all of its constraints, on its own copy of the steps.
+7. However tight the timing, I'm never offered a step while one that my gaps put before it isn't
+   done.
 
 ## Other rules
 - Every step's time is the operator's to choose. The promise of a valid finish doesn't say that the
@@ -36,8 +33,6 @@ SPEC.md is a short brief, so these were decided without the owner.
 - A gap is at most 999,999,999 seconds either way, and a logged time at most 10^18, so sums fit.
 - A range that's written backward, such as `9s..5s`, is a contradiction and not a syntax error.
 - If there are several contradictions, one is reported.
-- A step also waits for one that it can never precede only by implication, as when their windows
-  touch. Steps that must share a second don't wait for each other.
 - A step that's logged ahead of one that it waits for is held, if some valid finish has both in
   that second. It's a violation if none does, or if the log then ends or moves to another second.
 - A held step counts as logged: later windows allow for its time, and nothing asks for it again. A

@@ -47,6 +47,16 @@ names it narrows the window at the gap's other end. Nothing more has to be worke
 step inside its window, without passing another step's deadline, and the pass can still be finished.
 The table leaves out the gaps that this doesn't need, and adds any implied ones that it does.
 
+A step waits for another in just two cases:
+- Every valid finish has it at least 1s later.
+- The written gaps put it no earlier. A gap does that when its own range rules out the other order,
+  as `b 0s.. after a`, `a 0s..5s before b` and `a ..0s after b` do. So does a chain of such gaps,
+  through inclusions too, but not through `start`. If they do so both ways, as `b 0s after a` does,
+  neither step waits.
+
+Where windows only touch, the later step may go first in the second that they share, and the earlier
+one is then due in that second. So a table's `0s..` without `(waits)` limits the times alone.
+
 Contradictory timing gets a cycle of source lines in place of a table:
 
     line                     says                         so                                            adds  total

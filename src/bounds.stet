@@ -7,6 +7,9 @@ pub const start = 0
 // an earliest gap is a bound in the opposite direction.
 pub data Bound { from: Size, to: Size, most: Int }
 
+// Says whether the bound by itself puts `from` no earlier than `to`. No order passes through start.
+pub fn Bound.gives_order(self) -> Bool { @most <= 0 and @from != start and @to != start }
+
 pub spec fn meets(schedule: [Int], bound: Bound) -> Bool {
   bound.from < schedule.size
     and bound.to < schedule.size

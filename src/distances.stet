@@ -1,12 +1,14 @@
 // Derives every constraint that some bounds imply. The distance from one step to another is the
 // most seconds that the second can come after the first, or none if there's no limit.
 import ./bounds { Bound, meets, meets_all }
+import ./written_order { WrittenOrder }
 
 type Row = List<Int?>
 
 pub type Distances {
   pub readonly step_count: Size,
   pub readonly bounds: List<Bound>,
+  pub readonly order: WrittenOrder,  // A distance of 0 doesn't say whether anyone wrote that order.
   rows: List<Row>,
 }
   claim is_square(@rows, @step_count)
@@ -80,6 +82,16 @@ pub fn derive(step_count: Size, bounds: [Bound]) -> Distances? {
 
 pub fn Distances.between(self, from: Size, to: Size) -> Int? { @rows[from][to] }
 
+// Returns the steps that have to share the step's second, including itself.
+pub fn Distances.twins(self, step: Size) -> List<Size> {
+  var twins = List<Size>()
+  for other in 0..@step_count {
+    if @rows[step][other] == 0 and @rows[other][step] == 0 { twins.push(other) }
+  }
+
+  twins
+}
+
 fn unbounded(step_count: Size) -> Distances {
   claim result.step_count == step_count and result.bounds.is_empty()
 
@@ -87,7 +99,7 @@ fn unbounded(step_count: Size) -> Distances {
     List.filled_by<Int?>(step_count, to => if from == to { 0 } else { none })
   })
 
-  Distances { step_count, bounds: [], rows }
+  Distances { step_count, bounds: [], order: WrittenOrder(step_count), rows }
 }
 
 fn Distances.add(edit self, bound: Bound) {
@@ -110,6 +122,7 @@ fn Distances.add(edit self, bound: Bound) {
     shorten_row(edit @rows[from], arrival, onward)
   }
 
+  if bound.gives_order() { @order.add(bound.from, bound.to) }
   @bounds.push(bound)
 }
 

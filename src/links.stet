@@ -7,10 +7,10 @@ import ./progress { Progress }
 // until `to` is done.
 pub data Link { from: Size, to: Size, most: Int, waits: Bool }
 
-// A step waits for one that it can never precede, unless the two have to share a second.
+// A step waits for one that's always at least a second earlier, or that the gaps put before it.
 pub fn between(distances: Distances, from: Size, to: Size) -> Link? {
   most = try distances.between(from, to)
-  Link { from, to, most, waits: most < 0 or (most == 0 and distances.between(to, from) != 0) }
+  Link { from, to, most, waits: most < 0 or (most == 0 and distances.order.is_after(from, to)) }
 }
 
 pub spec fn waits_for(distances: Distances, step: Size, other: Size) -> Bool {
@@ -37,6 +37,9 @@ pub spec fn keeps_waits(schedule: [Int], distances: Distances) -> Bool {
 
 // The links to and from start are the ends of the steps' first windows.
 pub fn Link.is_window(self) -> Bool { @from == start or @to == start }
+
+// It keeps two steps in order within a second.
+pub fn Link.is_bare_wait(self) -> Bool { @waits and @most == 0 }
 
 // A link binds once its first step is done.
 pub spec fn honors(progress: Progress, link: Link) -> Bool {
@@ -78,6 +81,6 @@ pub fn can_replace(first: Link, second: Link, direct: Link) -> Bool {
   if first.most + second.most != direct.most { return false }
 
   // Times alone can't keep two steps in order within a second.
-  if direct.waits and direct.most == 0 { return first.waits and second.waits }
+  if direct.is_bare_wait() { return first.waits and second.waits }
   first.waits or second.most >= 0
 }

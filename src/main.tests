@@ -203,6 +203,7 @@ const tight_gaps = """
   """
 
 test "a written order is kept when other limits force both steps into one second" with scenarios {
+  (first, second) = each(("transmit", "lock"), ("lock", "transmit"))
   table = """
     tight: 2 steps, 1 gap kept
 
@@ -216,7 +217,7 @@ test "a written order is kept when other limits force both steps into one second
     0s start
       lock      30s  ready
       transmit  30s  waits for lock
-      next deadline: lock by 30s
+      next deadline: {first} by 30s
 
     30s transmit is held: lock must follow in this second
 
@@ -227,9 +228,8 @@ test "a written order is kept when other limits force both steps into one second
 
     """
 
-  steps = each("step transmit\nstep lock", "step lock\nstep transmit")
   with_tool(() => {
-    write_file("tight", "procedure tight\n{steps}\n{tight_gaps}")
+    write_file("tight", "procedure tight\nstep {first}\nstep {second}\n{tight_gaps}")
     expect run_command("compile tight") == CommandResult { stdout: table }
     expect run_command("replay tight", input: "30 transmit\n30 lock\n") == CommandResult { stdout }
   })

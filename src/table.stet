@@ -26,6 +26,8 @@ pub fn Table.new(take distances: Distances) -> Table {
   var kept = List<Link>()
   var settled = List.filled(step_count, List.filled(step_count, false))
   var neighbors = List.filled(step_count, List<Size>())
+  all_steps = List.filled_by(step_count, step => Size(step))
+  has_twin = all_steps.map(step => distances.twins(step).size > 1)
   candidates = link_order.all_links(distances)
   for index, link in candidates {
     invariant every earlier in candidates[..index] { settled[earlier.from][earlier.to] }
@@ -35,10 +37,14 @@ pub fn Table.new(take distances: Distances) -> Table {
       }
     }
 
-    // If any two links replace this one, then so do two of which one was kept.
+    // If any two links replace this one, then so do two of which one was kept. The exception is
+    // a deadline, whose detour may arrive by a bare wait for a twin of its step.
     is_needed = link.is_window()
       or not (has_detour(distances, settled, link, neighbors[link.from])
-        or has_detour(distances, settled, link, neighbors[link.to]))
+        or has_detour(distances, settled, link, neighbors[link.to])
+        or (not link.waits
+          and has_twin[link.to]
+          and has_detour(distances, settled, link, all_steps)))
 
     if is_needed {
       kept.push(link)

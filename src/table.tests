@@ -1,9 +1,9 @@
 import ./helpers { table_of }
 import ./model
 
-// Returns the links that aren't windows, for steps a, b and c, as in "b-a<=5".
+// Returns the links that aren't windows, for steps a, b, c and any more up to g, as in "b-a<=5".
 fn kept(gaps: Str) -> List<Text> {
-  names = ["start", "a", "b", "c"]
+  names = ["start", "a", "b", "c", "d", "e", "f", "g"]
   table_of("procedure p\nstep a\nstep b\nstep c\n{gaps}").links
     .filter(link => not link.is_window())
     .map(link => "{names[link.to]}-{names[link.from]}<={link.most}")
@@ -31,6 +31,28 @@ test "exact gaps don't all replace one another" {
 
 test "a chain of zero gaps stays a chain" {
   expect kept("b 0.. after a\nc 0.. after b\nc 0.. after a") == ["a-b<=0", "b-c<=0"]
+}
+
+test "steps that share a second in a written order need only one deadline" {
+  expect kept("b 0.. after a\nc 0.. after b\nstep d\nd 5 after a\nd 5 after c")
+    == ["a-b<=0", "a-d<=-5", "b-c<=0", "c-a<=0", "d-a<=5"]
+}
+
+test "a deadline is left out if it follows from a wait for a step in the same second" {
+  twins = "step d\nstep e\nstep f\nf 5 after a\nf 5 after b\nb 0.. after a"
+  expect not kept("{twins}\nc 1 after d\nc 0.. after b").has("a-d<=1")
+  expect not kept("{twins}\nstep g\ne 2 after d\ng ..1 after d\nc ..9 after g\nc 0.. after b")
+    .has("a-e<=8")
+}
+
+test "many windows that only touch need no gap" {
+  var source = "procedure p\n"
+  for index in 0..50 {
+    source.add("step a{index}\na{index} 0..60 after start\n")
+    source.add("step b{index}\nb{index} 60..120 after start\n")
+  }
+
+  expect table_of(source).links.all(link => link.is_window())
 }
 
 // Says whether these links do the work of `wanted`, by a path that follows waits and then deadlines

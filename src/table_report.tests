@@ -56,8 +56,19 @@ test "the printed table means what the source does, and shows every wait" (seed:
   sample = model.possible(seed, 9, 8)
   table = table_of(sample.text())
   output = printed(sample.text())
-  expect table_of(source_from(output, sample.step_count)).links == table.links
   expect output.count("(waits)") == table.links.count(link => link.waits and link.to != start)
+
+  reread = table_of(source_from(output, sample.step_count))
+  for from in 0..sample.step_count {
+    for to in 0..sample.step_count {
+      expect reread.distances.between(from, to) == table.distances.between(from, to)
+    }
+  }
+
+  // A procedure has no way to write a limit of 0s that gives no order.
+  if not table.links.any(link => link.most == 0 and not link.waits and not link.is_window()) {
+    expect reread.links == table.links
+  }
 }
 
 test "a gap that's only implied is printed, and gives the scheduler a deadline" {
