@@ -297,3 +297,61 @@ test "where windows touch, the later step may go first, and the other is then du
       == CommandResult { exit_code: 1, stdout }
   })
 }
+
+const contact = """
+  procedure contact
+    step rise
+    step lock
+    step send
+    rise 30s..40s after start
+    lock 5s..20s after rise
+    send 0s..10s after lock
+  """
+
+const contact_until_rise = """
+  0s start
+    rise  30s..40s  ready
+    lock  35s..60s  waits for rise
+    send  35s..70s  waits for lock
+    next deadline: rise by 40s
+
+  34s rise
+    lock  39s..54s  ready
+    send  39s..64s  waits for lock
+    next deadline: lock by 54s
+
+
+  """
+
+test "a live replay goes on after typos, with its held step, and exits with 2" with scenarios {
+  stdout = contact_until_rise + """
+    41s send is held: lock must follow in this second
+
+    41s lock
+    41s send
+
+    Finished at 41s, with every constraint met.
+
+    """
+
+  stderr = "timeline: standard input:3: there's no step named `lokc`\n"
+    + "timeline: standard input:4: `4l` isn't a time such as 65s or 1m5s,"
+    + " in whole seconds from 0 to 10^18\n"
+
+  with_tool(() => {
+    write_file("contact", contact)
+    expect run_command("replay contact", input: "34 rise\n41 send\n42 lokc\n4l lock\n41 lock\n")
+      == CommandResult { exit_code: 2, stdout, stderr }
+  })
+}
+
+test "a violation after a typo ends the replay, which exits with 2" with scenarios {
+  stdout =
+    contact_until_rise + "standard input:3: lock can't happen at 60s: its window closed at 54s\n"
+  stderr = "timeline: standard input:2: there's no step named `lokc`\n"
+  with_tool(() => {
+    write_file("contact", contact)
+    expect run_command("replay contact", input: "34 rise\n41 lokc\n60 lock\n61 send\n")
+      == CommandResult { exit_code: 2, stdout, stderr }
+  })
+}
