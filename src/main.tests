@@ -1,5 +1,7 @@
 // These tests run the real main on a simulated machine.
+import random
 import server/scenarios { CommandResult, becomes_true, run_command, start_command, write_file }
+import ./model { Pass }
 import ./nested { Nested }
 
 const pass = """
@@ -353,5 +355,73 @@ test "a violation after a typo ends the replay, which exits with 2" with scenari
     write_file("contact", contact)
     expect run_command("replay contact", input: "34 rise\n41 lokc\n60 lock\n61 send\n")
       == CommandResult { exit_code: 2, stdout, stderr }
+  })
+}
+
+// Returns a line of each kind that can't be understood.
+fn garbled_lines(time: Int, step: Str) -> List<List<u8>> {
+  lines: List<Text> = [
+    "{time} {step}x",
+    "{time}x {step}",
+    "-1 {step}",
+    "{time}",
+    "{time} {step} now",
+    "{time} {step} # A comment.\r{time} {step}",
+  ]
+
+  lines.map(line => copy line.bytes) + [concat(["{time} {step} # ", [u8(0xff)]])]
+}
+
+// The log's ties come in any order, and it may stop short or break the timing.
+test "on standard input, a line that can't be understood acts as a blank one" (seed: u64)
+    with scenarios {
+  sample = model.tight(seed, 6)
+  var rng = random.new(seed), so_far = Pass(sample)
+  var typed = List<u8>(), blanked = "", places = List<Text>()
+  loop {
+    for _ in 0..1 + rng.below(2) {
+      mistakes = garbled_lines(rng.below(9), model.step_name(rng.below(sample.step_count)))
+      typed.extend(concat([mistakes[rng.below(mistakes.size)], "\n"]))
+      blanked.add("\n")
+      places.push("standard input:{blanked.count("\n")}")
+    }
+
+    (step, time) = rng.choice(so_far.right_lines(so_far.now + 4)) else break
+    if rng.below(12) == 0 { break }
+    so_far = so_far.after(step, time)
+    line = "{if rng.below(12) == 0 { time + 1 } else { time }} {model.step_name(step)}\n"
+    typed.extend(line)
+    blanked.add(line)
+  }
+
+  with_tool(() => {
+    write_file("sample", sample.text())
+    outcome = run_command("replay sample", input: typed)
+    expect outcome.stdout == run_command("replay sample", input: blanked).stdout
+    expect outcome.exit_code == 2
+    expect outcome.stderr.lines().map(line => Text(line.split_text(": ").list()[1])) == places
+  })
+}
+
+test "a typo is answered at once, and lost output still exits with 3" with scenarios {
+  with_tool(() => {
+    process = start_command("replay pass library")
+    process.type_text("12 ries\n")
+    expect becomes_true(1s, () => process.stderr().contains("there's no step named `ries`"))
+    process.close_output()
+    process.type_text(each("12 rise\n", "21 rise\n"))
+    expect process.wait_for_exit(1m) == 3
+  })
+}
+
+test "a log file stops at its first mistake" with scenarios {
+  with_tool(() => {
+    for mistake in garbled_lines(12, "rise") {
+      write_file("log", concat([mistake, "\n12 rise\n", mistake]))
+      outcome = run_command("replay pass library --log log")
+      expect outcome.exit_code == 2
+      expect outcome.stdout.ends_with("next deadline: rise by 20s\n\n")
+      expect outcome.stderr.starts_with("timeline: log:1: ") and outcome.stderr.count("\n") == 1
+    }
   })
 }

@@ -207,6 +207,18 @@ pub fn Pass.moves(self, last: Int) -> List<(Size, Int)> {
   moves
 }
 
+// Returns each line up to `last` that leaves a valid finish, whether or not it's in its turn.
+pub fn Pass.right_lines(self, last: Int) -> List<(Size, Int)> {
+  var lines = List<(Size, Int)>()
+  for step in @pending {
+    for time in @now..=last {
+      if @after(step, time).finishes.is_possible() { lines.push((step, time)) }
+    }
+  }
+
+  lines
+}
+
 test "putting steps off agrees with trying every schedule" (seed: u64) {
   sample = small_and_risky(seed)
   all = sample.schedules()

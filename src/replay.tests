@@ -267,18 +267,6 @@ test "a step that waits for a held one is told what's really missing" {
   }
 }
 
-// Returns each line up to `last` that leaves a valid finish, whether or not it's in its turn.
-fn right_lines(pass: Pass, last: Int) -> List<(Size, Int)> {
-  var lines = List<(Size, Int)>()
-  for step in pass.pending {
-    for time in pass.now..=last {
-      if pass.after(step, time).finishes.is_possible() { lines.push((step, time)) }
-    }
-  }
-
-  lines
-}
-
 // Returns the steps that any line of the text says are awaited.
 fn asked_for(text: Str) -> List<Size> {
   text.lines().flat_map(line => {
@@ -302,7 +290,7 @@ test "whatever has been logged, replay only asks for steps that haven't" (seed: 
   for sample in samples_with_ties(edit rng) {
     var replay = begun(sample.text()), pass = Pass(sample)
     while not pass.pending.is_empty() {
-      (step, time) = rng.choice(right_lines(pass, pass.now + 4)) else panic("the pass is stuck")
+      (step, time) = rng.choice(pass.right_lines(pass.now + 4)) else panic("the pass is stuck")
       pass = pass.after(step, time)
       var said = replay.enter("{time} {model.step_name(step)}")
 
@@ -349,7 +337,7 @@ test "a screen takes in every line so far, in whatever order the ties came" (see
   for sample in samples_with_ties(edit rng) {
     var replay = begun(sample.text()), pass = Pass(sample), headed = List<Size>()
     while not pass.pending.is_empty() {
-      (step, time) = rng.choice(right_lines(pass, pass.now + 4)) else panic("the pass is stuck")
+      (step, time) = rng.choice(pass.right_lines(pass.now + 4)) else panic("the pass is stuck")
       pass = pass.after(step, time)
       answer = replay.enter("{time} {model.step_name(step)}")
       if answer.contains("is held") { continue }
