@@ -3,8 +3,6 @@
 ## Open questions
 SPEC.md is a short brief, so these were decided without the owner.
 
-- **Should a mistyped log line end a replay?** Here it does, even at a terminal, so an operator has
-  to type the pass again. It could complain, go on, and exit with 2 at the end.
 - **How large may a procedure be?** Here there's no limit. Procedures that each include the next
   twice double at every level: 13 levels make 8,192 steps and take 650 MB, and each further level
   takes four times that. Even with no steps, 24 levels take 9 seconds. A limit would refuse these.
@@ -20,6 +18,7 @@ SPEC.md is a short brief, so these were decided without the owner.
 6. Each inclusion of a procedure brings all of its constraints, on its own copy of the steps.
 7. However tight the timing, I'm never offered a step while one that my gaps put before it isn't
    done.
+8. On standard input, a line that can't be understood leaves the pass as it was.
 
 ## Other rules
 - Every step's time is the operator's to choose. The promise of a valid finish doesn't say that the

@@ -81,6 +81,10 @@ A `ready` step can be next, at any time in its window up to the next deadline. T
 the first line that leaves no valid finish, and says why. One second's steps may come in any order:
 a step that's logged ahead of one that it waits for is `held` until that one follows.
 
+On standard input, a line that can't be understood gets a complaint on standard error at once, and
+otherwise acts as a blank one. The replay goes on, and exits with 2 even if it then finishes or meets
+a violation. A file that's given by `--log` stops at its first mistake.
+
 ## What's proved, and what isn't
 
 The proofs begin at the parsed lines, and stop at the table and windows in memory. They're about

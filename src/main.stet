@@ -48,7 +48,7 @@ fn main() -> u8 {
   options = cli.read<Options>("timeline") catch e { return cli.report(e) }
   exit = run(options.command) catch e {
     match e {
-      Mistake(mistake) => complain(:bad_input, "{mistake.location.text()}: {mistake.message}")
+      Mistake(mistake) => report_mistake(mistake)
       ChoiceError(:no_procedures) => complain(:bad_input, "the files hold no procedure")
       ChoiceError(:unknown(name)) => complain(:bad_input, "there's no procedure named `{name}`")
       io.Error(cause) => complain(:bad_input, "{cause}")
@@ -98,25 +98,33 @@ fn compile(plan: Plan) -> Table? {
   Table(try distances.derive(plan.steps.size, plan.bounds))
 }
 
-// Answers each line as it arrives, so that an operator can type them during a pass.
+// Answers each line as it arrives, so that an operator can type them during a pass. For the same
+// reason, a mistake on standard input doesn't end the replay, though it does decide the exit code.
 fn follow_log(take replay: Replay, log: cli.File?) -> Exit {
   input = io.reader_or_stdin(log?.path())
   var location = Location { file: log?.text() else "standard input", line: 0 }
+  var complaint: Exit? = none
   print(replay.opening())
   {
     input.each_line(bytes => {
       location.line += 1
-      line = bytes.utf8() else fail Mistake { location, message: "the line isn't UTF-8" }
-      print(replay.follow(line, location))
+      print(replay.follow(bytes, location)) catch Mistake(mistake) {
+        if log is not none { fail mistake }
+        complaint = report_mistake(mistake)
+      }
     })
 
     print(replay.closing())
   } catch Violation(violation) {
     print(violation.report)
-    return :bad_timing
+    return complaint else :bad_timing
   }
 
-  :success
+  complaint else :success
+}
+
+fn report_mistake(mistake: Mistake) -> Exit {
+  complain(:bad_input, "{mistake.location.text()}: {mistake.message}")
 }
 
 fn report_conflict(plan: Plan) -> Exit {

@@ -1,6 +1,7 @@
 // These tests run the real main on a simulated machine.
 import random
 import server/scenarios { CommandResult, becomes_true, run_command, start_command, write_file }
+import ./helpers { plan_of, table_of }
 import ./model { Pass }
 import ./nested { Nested }
 
@@ -109,7 +110,7 @@ test "replay answers each line before the next arrives" with scenarios {
   })
 }
 
-test "replay stops with 1 at a violation, and with 2 at a mistake" with scenarios {
+test "replay exits with 1 for a violation, and with 2 for a mistake" with scenarios {
   with_tool(() => {
     late = run_command("replay pass library", input: "\n21 rise\n30 dump.begin")
     expect late.exit_code == 1
@@ -372,18 +373,29 @@ fn garbled_lines(time: Int, step: Str) -> List<List<u8>> {
   lines.map(line => copy line.bytes) + [concat(["{time} {step} # ", [u8(0xff)]])]
 }
 
+// Returns the place of each blank line, until a violation ends the replay.
+fn blanks_reached(source: Str, log: Str) -> List<Text> {
+  var replay = Replay(plan_of(source), table_of(source)), places = List<Text>()
+  for index, line in log.lines() {
+    location = Location { file: "standard input", line: index + 1 }
+    _ = replay.follow(line, location) catch Violation(_) { break }
+    if line.is_empty() { places.push(location.text()) }
+  }
+
+  places
+}
+
 // The log's ties come in any order, and it may stop short or break the timing.
 test "on standard input, a line that can't be understood acts as a blank one" (seed: u64)
     with scenarios {
   sample = model.tight(seed, 6)
   var rng = random.new(seed), so_far = Pass(sample)
-  var typed = List<u8>(), blanked = "", places = List<Text>()
+  var typed = List<u8>(), blanked = ""
   loop {
     for _ in 0..1 + rng.below(2) {
       mistakes = garbled_lines(rng.below(9), model.step_name(rng.below(sample.step_count)))
       typed.extend(concat([mistakes[rng.below(mistakes.size)], "\n"]))
       blanked.add("\n")
-      places.push("standard input:{blanked.count("\n")}")
     }
 
     (step, time) = rng.choice(so_far.right_lines(so_far.now + 4)) else break
@@ -399,7 +411,8 @@ test "on standard input, a line that can't be understood acts as a blank one" (s
     outcome = run_command("replay sample", input: typed)
     expect outcome.stdout == run_command("replay sample", input: blanked).stdout
     expect outcome.exit_code == 2
-    expect outcome.stderr.lines().map(line => Text(line.split_text(": ").list()[1])) == places
+    expect outcome.stderr.lines().map(line => Text(line.split_text(": ").list()[1]))
+      == blanks_reached(sample.text(), blanked)
   })
 }
 

@@ -34,7 +34,10 @@ pub fn Replay.new(take plan: Plan, take table: Table) -> Replay {
 pub fn Replay.opening(self) -> Text { @heading(start) + @screen() }
 
 // Takes a line such as "1m5s lock", and returns what to print for it.
-pub fn Replay.follow(edit self, line: Str, location: Location) -> Text {
+pub fn Replay.follow(edit self, line: [u8], location: Location) -> Text {
+  // A line that can't be understood leaves the pass as it was.
+  claim if fails Mistake(_) { identical(self, old self) }
+
   entry = @parse_entry(line, location) else return ""
   if @first_held()?.time != entry.time { @check_nothing_is_held() }
   if @ties_awaited(entry) is some(steps) {
@@ -68,8 +71,9 @@ pub fn Replay.closing(self) -> Text {
 }
 
 // Returns none for a line that's blank or only a comment.
-fn Replay.parse_entry(self, line: Str, location: Location) -> Entry? {
-  words = source.words(line, location)
+fn Replay.parse_entry(self, line: [u8], location: Location) -> Entry? {
+  text = line.utf8() else fail Mistake { location, message: "the line isn't UTF-8" }
+  words = source.words(text, location)
   if words.is_empty() { return none }
 
   [time_text, name] = words
