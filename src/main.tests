@@ -438,3 +438,26 @@ test "a log file stops at its first mistake" with scenarios {
     }
   })
 }
+
+// Each procedure includes the next twice, and the last has the given lines.
+fn doubling(levels: Int, last: Str) -> Text {
+  var source = ""
+  for level in 0..levels {
+    source.add("procedure p{level}\n  include p{level + 1} as a\n  include p{level + 1} as b\n")
+  }
+
+  "{source}procedure p{levels}\n{last}"
+}
+
+test "a short file that expands too far is refused" with scenarios {
+  command = each("compile", "replay")
+  with_tool(() => {
+    write_file("steps", doubling(11, "  step s\n"))
+    expect run_command("{command} steps")
+      == bad_input("steps:1: procedure `p0` is too large: more than 2,000 steps")
+
+    write_file("empty", doubling(32, ""))
+    expect run_command("{command} empty")
+      == bad_input("empty:1: procedure `p0` is too large: more than 10,000 inclusions")
+  })
+}
