@@ -1,3 +1,4 @@
+import random
 import ./helpers { plan_of, plan_of_files }
 import ./nested { Fact, Nested }
 
@@ -90,4 +91,42 @@ test "an inclusion has to exist, and can't lead back to itself" {
   expect mistake("procedure p\ninclude p") == "f:2: `p` includes itself: p -> p"
   expect mistake("procedure p\ninclude q\nprocedure q\ninclude r\nprocedure r\ninclude q")
     == "f:6: `q` includes itself: q -> r -> q"
+}
+
+// Returns procedures of which the first, top, has just that many steps and inclusions in all. The
+// others include one another at random, and those that top has no room for go unused.
+fn source_of_size(steps: Int, inclusions: Int, edit rng: random.Rng) -> Text {
+  var library = "", sizes = List<(Int, Int)>()
+  for number in 0..25 {
+    var size: (Int, Int) = (if rng.below(4) == 0 { 1 } else { 0 }, 0)
+    library.add("procedure p{number}\n" + "step s\n".repeat(size.0))
+    for index in 0..min(number, 1 + rng.below(4)) {
+      inner = number - 1 - rng.below(min(number, 3))
+      library.add("include p{inner} as i{index}\n")
+      size = (size.0 + sizes[inner].0, size.1 + sizes[inner].1 + 1)
+    }
+
+    sizes.push(size)
+  }
+
+  var top = "procedure top\n", left = (steps, inclusions)
+  for number, size in reverse sizes {
+    while size.0 <= left.0 and size.1 < left.1 {
+      top.add("include p{number} as i{left.1}\n")
+      left = (left.0 - size.0, left.1 - size.1 - 1)
+    }
+  }
+
+  for index in 0..left.0 { top.add("step s{index}\n") }
+  for index in 0..left.1 { top.add("include empty as e{index}\n") }
+  "{top}{library}procedure empty\n"
+}
+
+test "a procedure of any shape is refused just when it's past a limit" (seed: u64) {
+  var rng = random.new(seed)
+  expect plan_of(source_of_size(2000, 10_000, edit rng)).steps.size == 2001
+  expect mistake(source_of_size(2001, rng.below(10_001), edit rng))
+    == "f:1: procedure `top` is too large: more than 2,000 steps"
+  expect mistake(source_of_size(rng.below(2001), 10_001, edit rng))
+    == "f:1: procedure `top` is too large: more than 10,000 inclusions"
 }
