@@ -1,11 +1,7 @@
 # Notes
 
 ## Open questions
-SPEC.md is a short brief, so these were decided without the owner.
-
-- **How large may a procedure be?** Here there's no limit. Procedures that each include the next
-  twice double at every level: 13 levels make 8,192 steps and take 650 MB, and each further level
-  takes four times that. Even with no steps, 24 levels take 9 seconds. A limit would refuse these.
+None.
 
 ## Rules that must always hold
 1. If I do an enabled step inside its window, without passing another step's deadline, I can still

@@ -32,6 +32,10 @@ and its ends may be negative. An open end has no limit, so `..20s after rise` al
 before rise, and `0s..20s` doesn't. Times are whole seconds, as in `90`, `90s` or `1m30s`. They count
 from `start`, which all procedures share, and no step comes before it.
 
+The chosen procedure may have at most 2,000 steps, not counting `start`, and 10,000 inclusions. Every
+copy counts, at any depth, and procedures that it doesn't use don't. Past either limit, both commands
+exit with 2.
+
 ## The table
 
     contact: 3 steps, 3 gaps kept

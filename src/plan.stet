@@ -1,5 +1,6 @@
 // Expands a procedure and all that it includes into numbered steps and the bounds between them.
 import ./bounds { Bound, start }
+import ./extent
 import ./meaning { Limit, declared_limits, full_name, gap_limits, limits_of }
 import ./source { Location, Mistake }
 import ./syntax { Gap, Library, Line, start_name }
@@ -43,6 +44,7 @@ pub fn Plan.new(library: Library, name: Str) -> Plan {
     result.limits() == limits_of(library, name, "", library.procedures.size)
   }
 
+  extent.check(library, name)
   var plan = Plan { name }
   _ = plan.add_step(start_name)
   plan.expand(library, [name], "")
