@@ -45,18 +45,20 @@ pub fn Plan.new(library: Library, name: Str) -> Plan {
   }
 
   extent.check(library, name)
-  var plan = Plan { name }
+  var plan = Plan { name }, chain: List<Text> = [name], prefix = ""
   _ = plan.add_step(start_name)
-  plan.expand(library, [name], "")
+  plan.expand(library, edit chain, edit prefix)
   plan
 }
 
 pub fn Plan.find_step(self, name: Str) -> Size? { @numbers.get(name) }
 
-// Adds the last procedure in `chain`, where each includes the next.
-fn Plan.expand(edit self, library: Library, chain: [Text], prefix: Str) {
+// Adds the last procedure in `chain`, where each includes the next. Every level shares `chain` and
+// `prefix`, since a copy for each of 10,000 levels would take gigabytes.
+fn Plan.expand(edit self, library: Library, edit chain: List<Text>, edit prefix: Text) {
   proved require @has_start(), is_chain(library, chain)
   claim @has_start()
+  claim if succeeds { chain == old chain and prefix == old prefix }
   claim if succeeds {
     @limits()
       == (old self).limits() + limits_of(
@@ -72,7 +74,7 @@ fn Plan.expand(edit self, library: Library, chain: [Text], prefix: Str) {
   lines = library.procedures[chain[chain.size - 1]].lines
   var declared = Set<Text>()
   for index, line in lines {
-    invariant @has_start()
+    invariant @has_start() and chain == old chain and prefix == old prefix
     invariant @limits()
       == (old self).limits()
         + lines[..index].flat_map(done => declared_limits(library, done, prefix, depth))
@@ -86,7 +88,12 @@ fn Plan.expand(edit self, library: Library, chain: [Text], prefix: Str) {
       :include(procedure, alias) => {
         declare(edit declared, alias, line.location)
         check_inclusion(library, chain, procedure, line.location)
-        @expand(library, chain + [procedure], "{prefix}{alias}.")
+        outer_size = prefix.size
+        chain.push(procedure)
+        prefix.add("{alias}.")
+        @expand(library, edit chain, edit prefix)
+        _ = chain.pop()
+        prefix.truncate(outer_size)
       }
       :gap(_) => {}
     }
