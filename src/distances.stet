@@ -11,7 +11,7 @@ pub type Distances {
   pub readonly order: WrittenOrder,  // A distance of 0 doesn't say whether anyone wrote that order.
   rows: List<Row>,
 }
-  claim is_square(@rows, @step_count)
+  claim is_square(@rows, @step_count) and @order.step_count == @step_count
   claim every step in 0..@step_count { @rows[step][step] == 0 }
 
   // No detour is shorter than a distance.

@@ -1,7 +1,7 @@
 // Which steps the written gaps put no earlier than which others, directly or along a chain.
 
 pub type WrittenOrder { pub readonly step_count: Size, rows: List<List<Bool>> }
-  claim @rows.size == @step_count and every row in @rows { row.size == @step_count }
+  claim is_square(@rows, @step_count)
   claim every step in 0..@step_count { @rows[step][step] }
   claim every last in 0..@step_count {
     every middle in 0..@step_count {
@@ -10,6 +10,10 @@ pub type WrittenOrder { pub readonly step_count: Size, rows: List<List<Bool>> }
       }
     }
   }
+
+spec fn is_square(rows: [List<Bool>], size: Int) -> Bool {
+  rows.size == size and every step in 0..size { rows[step].size == size }
+}
 
 pub fn WrittenOrder.new(step_count: Size) -> WrittenOrder {
   claim result.step_count == step_count
@@ -39,9 +43,18 @@ pub fn WrittenOrder.add(edit self, later: Size, earlier: Size) {
     }
   }
 
+  spec before = @rows
   onward = copy @rows[earlier]
-  for edit row in @rows {
-    if row[later] and not row[earlier] { merge(edit row, onward) }
+  for step in 0..@step_count {
+    invariant is_square(@rows, @step_count)
+    invariant every rest in step..@step_count { @rows[rest] == before[rest] }
+    invariant every done in 0..step {
+      every other in 0..@step_count {
+        @rows[done][other] == (before[done][other] or (before[done][later] and onward[other]))
+      }
+    }
+
+    if @rows[step][later] and not @rows[step][earlier] { merge(edit @rows[step], onward) }
   }
 }
 
