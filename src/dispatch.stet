@@ -54,6 +54,15 @@ pub fn Dispatch.record(edit self, step: Size, time: Int) {
     @progress.times == (old @progress.times).with_item_at(step, time) and @progress.now == time
   }
 
+  // However tight the timing, no step is accepted while one that the gaps put before it isn't done.
+  claim every other in 0..@step_count() {
+    if succeeds
+        and @table.distances.order.is_no_earlier(step, other)
+        and not @table.distances.order.is_no_earlier(other, step) {
+      (old @progress).is_done(other)
+    }
+  }
+
   // A valid finish is still one after its next step.
   claim every schedule: List<Int> {
     if (old self).is_valid_finish(schedule)

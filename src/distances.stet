@@ -1,6 +1,6 @@
 // Derives every constraint that some bounds imply. The distance from one step to another is the
 // most seconds that the second can come after the first, or none if there's no limit.
-import ./bounds { Bound, meets, meets_all }
+import ./bounds { Bound, meets, meets_all, start }
 import ./written_order { WrittenOrder }
 
 type Row = List<Int?>
@@ -34,6 +34,43 @@ pub type Distances {
   claim every schedule: List<Int> {
     if schedule.size == @step_count and meets_all(schedule, @bounds) { fits(schedule, @rows) }
   }
+
+  // The order has every bound that rules out the other order, and so every chain of them.
+  claim every bound in @bounds {
+    bound.most > 0
+      or bound.from == start
+      or bound.to == start
+      or @order.is_no_earlier(bound.from, bound.to)
+  }
+
+  // It has nothing more: any times that keep the order of each such bound keep all of it.
+  claim every times: List<Int> {
+    if times.size == @step_count and keeps_each_order(times, @bounds) { keeps(times, @order) }
+  }
+
+  // The distances agree with it.
+  claim every step in 0..@step_count {
+    every other in 0..@step_count {
+      if @order.is_no_earlier(step, other) { is_within(@rows[step][other], 0) }
+    }
+  }
+
+spec fn keeps_each_order(times: [Int], bounds: [Bound]) -> Bool {
+  every bound in bounds {
+    bound.most > 0
+      or bound.from == start
+      or bound.to == start
+      or meets(times, Bound { ..bound, most: 0 })
+  }
+}
+
+spec fn keeps(times: [Int], order: WrittenOrder) -> Bool {
+  times.size == order.step_count and every step in 0..times.size {
+    every other in 0..times.size {
+      if order.is_no_earlier(step, other) { times[step] >= times[other] }
+    }
+  }
+}
 
 spec fn is_square(rows: [Row], size: Int) -> Bool {
   rows.size == size and every from in 0..size { rows[from].size == size }

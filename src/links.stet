@@ -1,5 +1,5 @@
 // A link is a distance in the form that a dispatcher acts on.
-import ./bounds { start }
+import ./bounds { meets_all, start }
 import ./distances { Distances }
 import ./progress { Progress }
 
@@ -24,6 +24,15 @@ pub proof fn waits_are_transitive(distances: Distances, last: Size, middle: Size
   claim if waits_for(distances, last, middle) and waits_for(distances, middle, first) {
     waits_for(distances, last, first)
   }
+}
+
+// A step only waits for one that's earlier in every valid schedule, or that the gaps put before it.
+pub proof fn every_wait_has_a_reason(distances: Distances, link: Link, schedule: List<Int>) {
+  require is_link_of(distances, link), link.waits
+  require schedule.size == distances.step_count, meets_all(schedule, distances.bounds)
+  claim schedule[link.from] > schedule[link.to]
+    or (distances.order.is_no_earlier(link.from, link.to)
+      and not distances.order.is_no_earlier(link.to, link.from))
 }
 
 // The schedule has no step before one that it waits for.
