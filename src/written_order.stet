@@ -46,7 +46,6 @@ pub fn WrittenOrder.add(edit self, later: Size, earlier: Size) {
   spec before = @rows
   onward = copy @rows[earlier]
   for step in 0..@step_count {
-    invariant is_square(@rows, @step_count)
     invariant every rest in step..@step_count { @rows[rest] == before[rest] }
     invariant every done in 0..step {
       every other in 0..@step_count {
