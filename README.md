@@ -97,6 +97,9 @@ calls that return, so they don't rule out a crash. These are proved:
   on that copy's steps. Each limit is kept with the line that gives it.
 - An enabled step is accepted at any time in its window that passes no deadline. After any accepted
   steps, doing the rest as their windows open meets every limit.
+- However tight the timing, no step is dispatched while one that the gaps put before it isn't done.
+  That order has every chain of such gaps, and nothing more. Each wait in the table comes from it, or
+  is for a step that's earlier in every valid finish.
 - The table is enough: keeping to its gaps and first windows keeps to every gap that it leaves out.
 - The next step of a valid finish is never refused, unless it waits for others in the same second.
   One of that second's steps is always enabled, so every valid finish can be dispatched, and some
@@ -105,6 +108,7 @@ calls that return, so they don't rule out a crash. These are proved:
   finish. That's so while steps are held, too. When none is, the next deadline is just where the
   first of the remaining windows closes.
 - Timing is only called contradictory if no schedule meets it.
+- A log line that's refused as a mistake leaves the pass as it was, with its clock and held steps.
 
 These are checked on every call, which crashes if one is false:
 - A reported cycle closes, and its seconds add up to a conflict.
@@ -123,9 +127,13 @@ compiler:
   With held steps it's up to 6, and no step that's in the log is asked for again.
 - Following a log. Its ties may come in any order, and it stops at just the first line that leaves
   no valid finish, on up to 6 steps.
+- Going on after a mistake on standard input. Each kind gets a complaint, the output is that of a
+  blank line, and the exit code is 2. This compares the program with itself, and not with a model.
+- The limits on size, at each limit and one past it. A script tries procedures that are far past.
 
 The wording of mistakes and violations, line endings and the command line are tested on examples.
 
-Memory grows with the square of the number of steps. A chain of 1,000 takes 130 MB, compiles in
-under a second, and replays at about 2 ms a line. If the table needs a gap between every two of
-them, that's about 5 seconds, and 10 ms a line.
+Memory grows with the square of the number of steps. A chain of 1,000 takes 130 MB, compiles in about
+a second, and replays at about 3 ms a line. A chain of 2,000 takes 510 MB, 8 seconds and 25 ms a line.
+If the table needs a gap between every two of those, compiling takes about two minutes. Gaps have no
+limit, and each copy of one takes about 500 bytes.
