@@ -1,24 +1,34 @@
 # Notes
 
 ## Open questions
-None.
+- Can an expected step still come in the second of the latest log line? I assume so, since a log may
+  list one second's steps in any order. So a pass is at risk if that would break a constraint.
+- If a step of mine misses the first second of an expected step that it's written before, and that
+  one hasn't come, is the pass still sure? I assume that it can be, with my step due at once.
 
 ## Rules that must always hold
 1. If I do an enabled step inside its window, without passing another step's deadline, I can still
-   finish the pass with every constraint met.
-2. A time that could lead to a valid finish is never refused, and never left out of a window.
-3. Windows are exact: each second in one is part of some valid finish.
-4. The table is enough to dispatch from, and holds no gap that the rest of it makes needless.
+   finish the pass with every constraint met. A `ready from` or an `unless` gap narrows that window.
+2. A time that could lead to a valid finish is never refused. It's only left out of a window if the
+   pass is sure, and that time needs luck.
+3. Windows are exact: each second in one is part of some valid finish. While the pass is sure, each
+   end of one is part of a finish that stays sure throughout.
+4. The table is enough to dispatch from. With no expected step, it holds no gap that the rest of it
+   makes needless.
 5. A procedure is called contradictory only if it can't be carried out. Then I'm shown a cycle of
    my own constraints whose seconds add up to the conflict.
 6. Each inclusion of a procedure brings all of its constraints, on its own copy of the steps.
 7. However tight the timing, I'm never offered a step while one that my gaps put before it isn't
    done.
 8. On standard input, a line that can't be understood leaves the pass as it was.
+9. If I get a table and keep to it, I finish with every constraint met, whatever times the satellite
+   picks in its ranges.
+10. I'm told "can't be guaranteed" or "at risk" exactly when the pass isn't sure. The rows of that
+    cycle close and total more than zero, and their lines are enough to cause the trouble.
+11. Replay accepts, holds and refuses lines as if each `expect` were a plain step and gap.
+12. A procedure with no expected step pays nothing for them, in its table, its replay or its speed.
 
 ## Other rules
-- Every step's time is the operator's to choose. The promise of a valid finish doesn't say that the
-  satellite will lock inside its window.
 - Lines end with LF or CR LF. A carriage return in the middle of a line is a mistake.
 - A name has letters from a to z in either case, digits, `_` and `-`. It can't be `start`, and a
   procedure uses it for only one step or inclusion.
@@ -27,10 +37,16 @@ None.
 - Every procedure in the files has to parse, but names are only looked up in those that are used.
 - A gap is at most 999,999,999 seconds either way, and a logged time at most 10^18, so sums fit.
 - A range that's written backward, such as `9s..5s`, is a contradiction and not a syntax error.
+  That goes for an `expect` too, whose range may also be exact, such as `5s`.
 - If there are several contradictions, one is reported.
 - A step that's logged ahead of one that it waits for is held, if some valid finish has both in
   that second. It's a violation if none does, or if the log then ends or moves to another second.
 - A held step counts as logged: later windows allow for its time, and nothing asks for it again. A
   line that releases held steps gets a heading for each, and then one set of windows.
+- Each `unless` line in a table counts as a gap kept.
+- A replay's rows keep one order, whether or not the pass is sure: the one that they'd have if each
+  `expect` were a plain step and gap.
+- A step that can't be next until after the next deadline is shown as waiting for the step that's
+  due, even if an early satellite could free it sooner.
 - A log may stop before the pass is finished, which exits with 0. It doesn't list `start`.
 - Contradictions and violations go to standard output, and mistakes in the input to standard error.
