@@ -10,6 +10,9 @@ pub data Bound { from: Size, to: Size, most: Int }
 // Says whether the bound by itself puts `from` no earlier than `to`. No order passes through start.
 pub fn Bound.gives_order(self) -> Bool { @most <= 0 and @from != start and @to != start }
 
+// The satellite does `step` at a time of its choice, from `least` to `most` seconds after `anchor`.
+pub data Expectation { step: Size, anchor: Size, least: Int, most: Int } where least >= 1
+
 pub spec fn meets(schedule: [Int], bound: Bound) -> Bool {
   bound.from < schedule.size
     and bound.to < schedule.size

@@ -32,7 +32,7 @@ fn measure(library: Library, name: Str, depth: Int, edit known: Map<Text, Extent
   procedure = library.procedures.get(name) else return extent
   for line in procedure.lines {
     match line.statement {
-      :step(_) => extent.steps += 1
+      :step(_) | :expected(_) => extent.steps += 1
       :include(included, _) => {
         inner = measure(library, included, depth + 1, edit known)
         extent.steps += inner.steps

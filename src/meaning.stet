@@ -21,6 +21,7 @@ pub spec fn declared_limits(library: Library, line: Line, prefix: [u8], depth: I
 
   match line.statement {
     :step(name) => [Limit { line, from: prefix + name, to: start_name, most: 0 }]
+    :expected(gap) => [Limit { line, from: prefix + gap.step, to: start_name, most: 0 }]
     :include(procedure, alias) => limits_of(library, procedure, prefix + alias + ".", depth)
     :gap(_) => []
   }
@@ -28,7 +29,11 @@ pub spec fn declared_limits(library: Library, line: Line, prefix: [u8], depth: I
 
 // Each end of a gap is a limit.
 pub spec fn gap_limits(line: Line, prefix: [u8]) -> [Limit] {
-  :gap(gap) = line.statement else return []
+  gap = match line.statement {
+    :gap(written) | :expected(written) => written
+    :step(_) | :include(_, _) => return []
+  }
+
   (step, anchor) = (full_name(gap.step, prefix), full_name(gap.anchor, prefix))
   lower: [Limit] = if gap.range.earliest is some(least) {
     [Limit { line, from: step, to: anchor, most: -least }]

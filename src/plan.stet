@@ -1,15 +1,18 @@
 // Expands a procedure and all that it includes into numbered steps and the bounds between them.
-import ./bounds { Bound, start }
+import ./bounds { Bound, Expectation, start }
 import ./extent
 import ./meaning { Limit, declared_limits, full_name, gap_limits, limits_of }
 import ./source { Location, Mistake }
 import ./syntax { Gap, Library, Line, start_name }
+import ./seconds { Range }
 
 pub type Plan {
   pub readonly name: Text,
   pub readonly steps: List<Text> = [],  // An included step has a name such as dump.stop.
   pub readonly bounds: List<Bound> = [],
   pub readonly origins: List<Line> = [],  // The line that each bound came from.
+  pub readonly expectations: List<Expectation> = [],
+  pub readonly expect_lines: Map<Size, Line> = Map(),  // The line of each expected step.
   numbers: Map<Text, Size> = Map(),
 }
   claim @origins.size == @bounds.size
@@ -80,7 +83,7 @@ fn Plan.expand(edit self, library: Library, edit chain: List<Text>, edit prefix:
         + lines[..index].flat_map(done => declared_limits(library, done, prefix, depth))
 
     match line.statement {
-      :step(name) => {
+      :step(name) | :expected(Gap { step: name, .. }) => {
         declare(edit declared, name, line.location)
         step = @add_step(prefix + name)
         @add_bound(Bound { from: step, to: start, most: 0 }, line)
@@ -105,7 +108,7 @@ fn Plan.expand(edit self, library: Library, edit chain: List<Text>, edit prefix:
     invariant @has_start()
     invariant @limits() == before_gaps + lines[..index].flat_map(done => gap_limits(done, prefix))
 
-    if line.statement is :gap(gap) { @add_gap(gap, prefix, line) }
+    if line.statement is :gap(gap) | :expected(gap) { @add_gap(gap, prefix, line) }
   }
 }
 
@@ -155,7 +158,7 @@ fn Plan.add_step(edit self, name: Str) -> Size {
 }
 
 fn Plan.add_gap(edit self, gap: Gap, prefix: Str, line: Line) {
-  proved require @has_start(), line.statement == :gap(gap)
+  proved require @has_start(), line.statement == :gap(gap) or line.statement == :expected(gap)
   claim @steps == old @steps
   claim if succeeds { @limits() == (old self).limits() + gap_limits(line, prefix) }
 
@@ -166,6 +169,11 @@ fn Plan.add_gap(edit self, gap: Gap, prefix: Str, line: Line) {
   }
 
   if gap.range.latest is some(most) { @add_bound(Bound { from: anchor, to: step, most }, line) }
+  if line.statement is :expected(_) {
+    Range { earliest: some(least), latest: some(most) } = gap.range else panic("it has both ends")
+    @expectations.push(Expectation { step, anchor, least, most })
+    @expect_lines[step] = line
+  }
 }
 
 fn Plan.resolve(self, name: Str, prefix: Str, location: Location) -> Size {

@@ -130,3 +130,36 @@ test "a procedure of any shape is refused just when it's past a limit" (seed: u6
   expect mistake(source_of_size(rng.below(2001), 10_001, edit rng))
     == "f:1: procedure `top` is too large: more than 10,000 inclusions"
 }
+
+test "an expect line is a step and a gap, in each copy" {
+  plan = plan_of("""
+    procedure outer
+      expect set 9 after two.stop
+      include dump as one
+      include dump as two
+    procedure dump
+      expect stop 3..4 after begin
+      expect begin 1..2 after start
+    """)
+
+  expect plan.steps == ["start", "set", "one.stop", "one.begin", "two.stop", "two.begin"]
+  expect plan.described().filter(bound => bound.contains("one.stop"))
+    == ["6: start - one.stop <= 0", "6: one.begin - one.stop <= -3", "6: one.stop - one.begin <= 4"]
+
+  expect plan.expectations == [
+    Expectation { step: 2, anchor: 3, least: 3, most: 4 },
+    Expectation { step: 3, anchor: 0, least: 1, most: 2 },
+    Expectation { step: 4, anchor: 5, least: 3, most: 4 },
+    Expectation { step: 5, anchor: 0, least: 1, most: 2 },
+    Expectation { step: 1, anchor: 4, least: 9, most: 9 },
+  ]
+}
+
+test "an expected step needs a free name and an anchor, and counts toward the limit" {
+  expect mistake("procedure p\nstep a\nexpect a 1 after start")
+    == "f:3: this procedure already has something named `a`"
+  expect mistake("procedure p\nexpect a 1 after b") == "f:2: there's no step named `b`"
+
+  lines = List.filled_by(2001, index => "expect s{index} 1 after start\n")
+  expect mistake("procedure p\n" + lines.join("")).ends_with("more than 2,000 steps")
+}

@@ -11,7 +11,12 @@ pub const max_gap_seconds = 999_999_999
 // `step` happens within `range` after `anchor`.
 pub data Gap { step: Text, range: Range, anchor: Text }
 
-pub type Statement = step(Text) | include(procedure: Text, alias: Text) | gap(Gap)
+pub type Statement =
+  | step(Text)
+  | include(procedure: Text, alias: Text)
+  | gap(Gap)
+  | expected(Gap)  // It declares the gap's step too, whose time the satellite picks.
+
 pub data Line { location: Location, text: Text, statement: Statement }
 pub data Procedure { location: Location, lines: List<Line> }
 
@@ -64,6 +69,14 @@ fn parse_statement(words: [Str], location: Location) -> Statement {
       :gap(Gap { step, range: parse_range(range, location), anchor })
     [step, range, "before", anchor] =>
       :gap(Gap { step, range: parse_range(range, location).mirrored(), anchor })
+    ["expect", step, range, "after", anchor] => {
+      check_name(step, location)
+      :expected(Gap { step, range: parse_expected_range(range, location), anchor })
+    }
+    ["expect", ..] => fail Mistake {
+      location,
+      message: "an expected step comes after another, as in `expect lock 2s..45s after sweep`",
+    }
     else => fail Mistake {
       location,
       message: "expected `procedure NAME`, `step NAME`, `include NAME [as NAME]`"
@@ -77,6 +90,15 @@ fn parse_range(text: Str, location: Location) -> Range {
     location,
     message: "`{text}` isn't a range such as 5s, 5s..1m30s, 5s.. or ..20s,"
       + " in whole seconds up to {max_gap_seconds.with_commas()}",
+  }
+}
+
+fn parse_expected_range(text: Str, location: Location) -> Range {
+  range = parse_range(text, location)
+  if range.earliest is some(least) and least >= 1 and range.latest is not none { return range }
+  fail Mistake {
+    location,
+    message: "`{text}` can't be an expected step's range: give both ends, the first at least 1s",
   }
 }
 

@@ -57,3 +57,25 @@ test "a procedure doesn't carry on into the next file" {
   var library = parsed("procedure p")
   expect library.add_file("g", "step a") fails Mistake { .. }
 }
+
+test "an expected step has a closed range of at least 1s, after its anchor" {
+  expect parsed("procedure p\nexpect lock 2s..1m after a.b").procedures["p"].lines[0].statement
+    == :expected(Gap { step: "lock", range: Range { earliest: 2, latest: 60 }, anchor: "a.b" })
+  expect mistake("procedure p\nexpect a {each("1s", "9..5")} after start") == "no mistake"
+
+  for range in ["2s..", "..45s", "0s..5s", "-1..5", "0"] {
+    expect mistake("procedure p\nexpect a {range} after b")
+      == "f:2: `{range}` can't be an expected step's range: give both ends, the first at least 1s"
+  }
+
+  for line in ["expect a 2..5 before b", "expect a -5..-2 before b", "expect a"] {
+    expect mistake("procedure p\n{line}").starts_with("f:2: an expected step comes after another")
+  }
+
+  expect mistake("procedure p\nexpect start 1 after a").starts_with("f:2: `start` is built in")
+  expect mistake("procedure p\nexpect a.b 1 after a").starts_with("f:2: `a.b` isn't a name")
+}
+
+test "a step may still be named expect" {
+  expect mistake("procedure p\nstep expect\nexpect 0s.. before start") == "no mistake"
+}
