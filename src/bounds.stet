@@ -4,11 +4,13 @@
 pub const start = 0
 
 // Step `to` happens at most `most` seconds after step `from`. A negative `most` puts it earlier, so
-// an earliest gap is a bound in the opposite direction.
-pub data Bound { from: Size, to: Size, most: Int }
+// an earliest gap is a bound in the opposite direction. Nobody wrote one that `is_derived`.
+pub data Bound { from: Size, to: Size, most: Int, is_derived: Bool = false }
 
 // Says whether the bound by itself puts `from` no earlier than `to`. No order passes through start.
-pub fn Bound.gives_order(self) -> Bool { @most <= 0 and @from != start and @to != start }
+pub fn Bound.gives_order(self) -> Bool {
+  @most <= 0 and @from != start and @to != start and not @is_derived
+}
 
 // The satellite does `step` at a time of its choice, from `least` to `most` seconds after `anchor`.
 pub data Expectation { step: Size, anchor: Size, least: Int, most: Int } where least >= 1

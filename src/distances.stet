@@ -35,11 +35,12 @@ pub type Distances {
     if schedule.size == @step_count and meets_all(schedule, @bounds) { fits(schedule, @rows) }
   }
 
-  // The order has every bound that rules out the other order, and so every chain of them.
+  // The order has every written bound that rules out the other order, and so every chain of them.
   claim every bound in @bounds {
     bound.most > 0
       or bound.from == start
       or bound.to == start
+      or bound.is_derived
       or @order.is_no_earlier(bound.from, bound.to)
   }
 
@@ -60,6 +61,7 @@ spec fn keeps_each_order(times: [Int], bounds: [Bound]) -> Bool {
     bound.most > 0
       or bound.from == start
       or bound.to == start
+      or bound.is_derived
       or meets(times, Bound { ..bound, most: 0 })
   }
 }
@@ -107,10 +109,7 @@ pub fn derive(step_count: Size, bounds: [Bound]) -> Distances? {
   for index, bound in bounds {
     invariant distances.step_count == step_count and distances.bounds == bounds[..index]
 
-    if distances.between(bound.to, bound.from) is some(back) and bound.most + back < 0 {
-      return none
-    }
-
+    if distances.contradicts(bound) { return none }
     distances.add(bound)
   }
 
@@ -118,6 +117,26 @@ pub fn derive(step_count: Size, bounds: [Bound]) -> Distances? {
 }
 
 pub fn Distances.between(self, from: Size, to: Size) -> Int? { @rows[from][to] }
+
+pub fn Distances.earliest(self, step: Size) -> Int {
+  -(@rows[step][start] else panic("no step comes before start"))
+}
+
+pub fn Distances.contradicts(self, bound: Bound) -> Bool {
+  @rows[bound.to][bound.from] is some(back) and bound.most + back < 0
+}
+
+pub fn Distances.implies(self, bound: Bound) -> Bool {
+  @rows[bound.from][bound.to] is some(known) and known <= bound.most
+}
+
+// Returns the bounds that aren't implied yet. One that contradicts itself is first. Then come those
+// with the least slack, since adding one of them tends to imply the rest.
+pub fn Distances.news(self, bounds: [Bound]) -> List<Bound> {
+  bounds.filter(bound => not @implies(bound)).sorted_by(bound => {
+    (bound.from != bound.to, bound.most + @earliest(bound.from) - @earliest(bound.to))
+  })
+}
 
 // Returns the steps that have to share the step's second, including itself.
 pub fn Distances.twins(self, step: Size) -> List<Size> {
@@ -139,7 +158,7 @@ fn unbounded(step_count: Size) -> Distances {
   Distances { step_count, bounds: [], order: WrittenOrder(step_count), rows }
 }
 
-fn Distances.add(edit self, bound: Bound) {
+pub fn Distances.add(edit self, bound: Bound) {
   proved require bound.from < @step_count and bound.to < @step_count
   proved require is_within(0, joined(bound.most, @rows[bound.to][bound.from]))
   claim @step_count == old @step_count and @bounds == old @bounds + [bound]

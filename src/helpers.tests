@@ -1,4 +1,5 @@
 import ./distances
+import ./guarantee { Guarantee }
 import ./nested { Nested }
 import ./plan { Plan }
 import ./syntax { Library }
@@ -20,4 +21,11 @@ pub fn plan_of_files(source: Nested) -> Plan {
 pub fn table_of(text: Str) -> Table {
   plan = plan_of(text)
   Table(distances.derive(plan.steps.size, plan.bounds) else panic("the timing is possible"))
+}
+
+// Returns none if the pass isn't sure.
+pub fn guarantee_of(text: Str) -> Guarantee? {
+  Guarantee(table_of(text).distances, plan_of(text).expectations) catch guarantee.Unsure(_) {
+    return none
+  }
 }

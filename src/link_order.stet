@@ -1,6 +1,5 @@
 // Puts each link after those that could replace it. The table's size depends on this order, but its
 // safety doesn't.
-import ./bounds { start }
 import ./distances { Distances }
 import ./links { Link, is_link_of }
 import ./written_order { WrittenOrder }
@@ -47,10 +46,7 @@ type Ranking {
 
 fn Ranking.new(distances: Distances) -> Ranking {
   step_count = distances.step_count
-  earliest = List.filled_by(step_count, step => {
-    -(distances.between(step, start) else panic("no step comes before start"))
-  })
-
+  earliest = List.filled_by(step_count, step => distances.earliest(step))
   var depth = List.filled(step_count, 0)
   for from in 0..step_count {
     for to in 0..step_count {

@@ -160,9 +160,12 @@ fn Sample.is_written_after(self, step: Size, other: Size) -> Bool {
   reached.has(other)
 }
 
+pub fn Sample.is_written_later(self, step: Size, other: Size) -> Bool {
+  @is_written_after(step, other) and not @is_written_after(other, step)
+}
+
 pub fn Sample.has_to_follow(self, step: Size, other: Size) -> Bool {
-  @is_always_later(step, other)
-    or (@is_written_after(step, other) and not @is_written_after(other, step))
+  @is_always_later(step, other) or @is_written_later(step, other)
 }
 
 // A pass that's under way.

@@ -1,0 +1,28 @@
+import ./game
+import ./helpers { guarantee_of }
+
+const sweep = "procedure p\nstep sweep\nexpect lock 2s..45s after sweep\nstep mine\n"
+
+fn is_sure(source: Str) -> Bool { guarantee_of(source) is not none }
+
+test "I can answer the satellite in its second, but can't foresee it" {
+  expect is_sure(sweep + each("mine 0s after lock", "mine 1s..44s before lock"))
+  expect not is_sure(sweep + each("mine 1s before lock", "mine 1s..43s before lock"))
+}
+
+test "a step that's written first can't wait to answer" {
+  expect is_sure(sweep + "mine 0s..43s before lock")
+  expect not is_sure(sweep + "mine 0s..42s before lock")
+}
+
+test "no gap narrows the satellite's choice" {
+  expect is_sure(sweep + "lock 2..45 after sweep")
+  expect not is_sure(sweep + each("lock 3.. after sweep", "lock ..44 after start"))
+}
+
+test "a pass is called sure just when I can win the game" (seed: u64) {
+  for each_game in game.several(seed, 5) {
+    finishes = each_game.sure_finishes(each_game.outset(), 0)
+    expect is_sure(each_game.text()) == not finishes.is_empty()
+  }
+}
