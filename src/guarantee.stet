@@ -1,14 +1,16 @@
 // Works out whether a pass is sure, which the literature calls dynamic controllability. Morris and
 // Muscettola's rules add the bounds that I have to meet in case the satellite is early or late.
 // The pass is sure just if they run out without a contradiction.
-import ./bounds { Bound, Expectation, start }
+import ./bounds { Bound, Expectation }
 import ./distances { Distances }
+import ./hold_offs { HoldOff }
 import ./lateness { Lateness }
 
-// The distances leave out the finishes that need luck.
+// The finishes that stay sure throughout are those that keep to the distances and the hold-offs.
 pub type Guarantee {
   pub readonly distances: Distances,
   pub readonly expectations: List<Expectation>,
+  pub readonly hold_offs: List<HoldOff>,
 }
 
 pub data Unsure {}
@@ -26,7 +28,12 @@ pub fn Guarantee.new(take distances: Distances, expectations: [Expectation]) -> 
     if search.distances.bounds.size == known { break }
   }
 
-  Guarantee { distances: take search.distances, expectations }
+  all_hold_offs = expectations.flat_map(late => {
+    hold_offs.of(search.distances, Lateness(search.distances, expectations, late))
+  })
+
+  search.allow_for_hold_offs(all_hold_offs)
+  Guarantee { distances: take search.distances, expectations, hold_offs: all_hold_offs }
 }
 
 // Whatever has to come before an expected step can't wait to see it, so it has to be in time for
@@ -77,6 +84,18 @@ fn late_bounds(lateness: Lateness) -> List<Bound> {
   }
 
   found
+}
+
+// This rules out no more finishes, but makes the distances exact.
+fn Search.allow_for_hold_offs(edit self, all: [HoldOff]) {
+  loop {
+    known = @distances.bounds.size
+    for hold_off in all {
+      for bound in @distances.news(hold_off.bounds(@distances)) { @add(bound) }
+    }
+
+    if @distances.bounds.size == known { return }
+  }
 }
 
 fn Search.add(edit self, bound: Bound) {

@@ -26,3 +26,27 @@ test "a pass is called sure just when I can win the game" (seed: u64) {
     expect is_sure(each_game.text()) == not finishes.is_empty()
   }
 }
+
+test "each distance is the most that any sure finish has" (seed: u64) {
+  for each_game in game.several(seed, 5) {
+    found = guarantee_of(each_game.text()) else continue
+    finishes = each_game.sure_finishes(each_game.outset(), 0)
+    for from in 0..found.distances.step_count {
+      for to in 0..found.distances.step_count {
+        expect found.distances.between(from, to)
+          == finishes.map(times => times[to] - times[from]).max()
+      }
+    }
+  }
+}
+
+test "a step that may not be long before an expected one holds off" {
+  found = guarantee_of(sweep + "mine -20s..5s after lock") else panic("it's sure")
+  expect found.hold_offs == [HoldOff { step: 3, least: 25, anchor: 1, unless: 2 }]
+}
+
+test "a distance is exact when it follows from both ways of meeting a hold-off" {
+  source = sweep + "mine -20s.. after lock\nstep last\nlast ..9s after lock\nlast ..30s after sweep"
+  found = guarantee_of(source) else panic("it's sure")
+  expect found.distances.between(3, 4) == 9
+}

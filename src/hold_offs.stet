@@ -1,0 +1,35 @@
+// Gaps that I only have to keep until the satellite has acted.
+import ./bounds { Bound }
+import ./distances { Distances }
+import ./lateness { Lateness }
+import ./links
+
+// `step` is at least `least` seconds after `anchor`, or else no earlier than the expected step
+// `unless`, whose anchor that is.
+pub data HoldOff { step: Size, least: Int, anchor: Size, unless: Size }
+
+// Returns those for one expected step that the links don't imply.
+pub fn of(distances: Distances, lateness: Lateness) -> List<HoldOff> {
+  (anchor, unless) = (lateness.late.anchor, lateness.late.step)
+  var found = List<HoldOff>()
+  for step, to_anchor in lateness.to_anchor {
+    most = to_anchor else continue
+    if step == unless or links.between(distances, step, unless)?.waits == true { continue }
+    if distances.implies(Bound { from: step, to: anchor, most }) { continue }
+    found.push(HoldOff { step, least: -most, anchor, unless })
+  }
+
+  found
+}
+
+// Returns the bounds that follow whichever way it's met.
+pub fn HoldOff.bounds(self, distances: Distances) -> List<Bound> {
+  var found = List<Bound>()
+  for to in 0..distances.step_count {
+    if_lapsed = distances.between(@unless, to) else continue
+    if_kept = (distances.between(@anchor, to) else continue) - @least
+    found.push(Bound { from: @step, to, most: max(if_lapsed, if_kept), is_derived: true })
+  }
+
+  found
+}
