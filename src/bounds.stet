@@ -15,6 +15,10 @@ pub fn Bound.gives_order(self) -> Bool {
 // The satellite does `step` at a time of its choice, from `least` to `most` seconds after `anchor`.
 pub data Expectation { step: Size, anchor: Size, least: Int, most: Int } where least >= 1
 
+pub fn Expectation.if_early(self) -> Bound { Bound { from: @anchor, to: @step, most: @least } }
+
+pub fn Expectation.if_late(self) -> Bound { Bound { from: @step, to: @anchor, most: -@most } }
+
 pub spec fn meets(schedule: [Int], bound: Bound) -> Bool {
   bound.from < schedule.size
     and bound.to < schedule.size

@@ -4,7 +4,7 @@ import ./bounds { Bound, meets_all, start }
 
 // Each bound puts its `from` at least `-most` seconds after its `to`, which is the `from` of the
 // bound before. So these go around in a cycle, and put a step later than itself.
-spec fn is_contradiction(cycle: [Bound]) -> Bool {
+pub spec fn is_contradiction(cycle: [Bound]) -> Bool {
   not cycle.is_empty()
     and is_chain(cycle)
     and cycle[0].to == cycle[cycle.size - 1].from
@@ -45,7 +45,7 @@ fn search(step_count: Size, bounds: [Bound]) -> List<Size> {
   panic("contradictory bounds have a negative cycle")
 }
 
-fn demonstrates_conflict(cycle: [Bound]) -> Bool {
+pub fn demonstrates_conflict(cycle: [Bound]) -> Bool {
   claim result == is_contradiction(cycle)
 
   for at in 1..cycle.size {

@@ -1,26 +1,34 @@
-// Explains a contradiction in the procedure's own lines.
+// Explains a contradiction, or a pass that isn't sure, in the procedure's own lines.
 import unicode
 import ./bounds { Bound }
 import ./conflict
+import ./doubt { Doubt, Move }
 import ./plan { Plan }
 
 pub fn text(plan: Plan) -> Text {
   cycle = conflict.find_cycle(plan.steps.size, plan.bounds)
+    .map(position => Move { bound: plan.bounds[position], cause: :written(position) })
+  cycle_text(plan, "can't be carried out", cycle)
+}
+
+pub fn doubt_text(plan: Plan, doubt: Doubt) -> Text {
+  cycle_text(plan, "can't be guaranteed", doubt.cycle())
+}
+
+fn cycle_text(plan: Plan, verdict: Str, cycle: [Move]) -> Text {
   var rows: List<List<Text>> = [["line", "says", "so", "adds", "total"]], total = 0
-  for position in cycle {
-    (bound, origin) = (plan.bounds[position], plan.origins[position])
-    total -= bound.most
-    rows.push([
-      origin.location.text(),
-      origin.text,
-      meaning(plan, bound),
-      signed(-bound.most),
-      signed(total),
-    ])
+  for move in cycle {
+    (origin, so) = match move.cause {
+      :written(position) => (plan.origins[position], meaning(plan, move.bound))
+      :worst_case(step) => (plan.expect_lines[step], worst_case(plan, move.bound))
+    }
+
+    total -= move.bound.most
+    rows.push([origin.location.text(), origin.text, so, signed(-move.bound.most), signed(total)])
   }
 
-  first = plan.steps[plan.bounds[cycle[0]].to]
-  "{plan.name} can't be carried out. These constraints form a cycle:\n\n"
+  first = plan.steps[cycle[0].bound.to]
+  "{plan.name} {verdict}. These constraints form a cycle:\n\n"
     + unicode.format_table(rows, [:left, :left, :left, :right, :right])
     + "\nTogether they put {first} at least {total}s after itself.\n"
 }
@@ -34,6 +42,15 @@ fn meaning(plan: Plan, bound: Bound) -> Text {
     "{step} is no earlier than {previous}"
   } else {
     "{step} is at most {bound.most}s before {previous}"
+  }
+}
+
+fn worst_case(plan: Plan, bound: Bound) -> Text {
+  (step, previous) = (plan.steps[bound.from], plan.steps[bound.to])
+  if bound.most < 0 {
+    "{step} may be {-bound.most}s after {previous}"
+  } else {
+    "{step} may be only {bound.most}s before {previous}"
   }
 }
 

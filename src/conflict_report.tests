@@ -1,4 +1,7 @@
-import ./helpers { plan_of, plan_of_files }
+import ./game { Game }
+import ./guarantee { Guarantee }
+import ./helpers { plan_of, plan_of_files, table_of }
+import ./model { Sample, step_name }
 import ./nested { Fact, Nested }
 
 test "a cycle through an inclusion leaves out the lines that aren't to blame" {
@@ -53,7 +56,7 @@ test "a cycle of the largest gaps adds up to more than 32 bits" {
     .ends_with("Together they put s0 at least 5999999994s after itself.\n")
 }
 
-data PrintedRow { fact: Fact, adds: Int, total: Int }
+data PrintedRow { fact: Fact, is_worst_case: Bool, adds: Int, total: Int }
 
 fn read_row(line: Str) -> PrintedRow {
   cells = line.split_text("  ").map(cell => Text(cell.trim())).filter(cell => not cell.is_empty())
@@ -62,26 +65,25 @@ fn read_row(line: Str) -> PrintedRow {
     [step, "is", "at", "least", seconds, "after", anchor] => (step, read_seconds(seconds), anchor)
     [step, "is", "no", "earlier", "than", anchor] => (step, 0, anchor)
     [step, "is", "at", "most", seconds, "before", anchor] => (step, -read_seconds(seconds), anchor)
+    [step, "may", "be", seconds, "after", anchor] => (step, read_seconds(seconds), anchor)
+    [step, "may", "be", "only", seconds, "before", anchor] => (step, -read_seconds(seconds), anchor)
     else => panic("it compares two steps")
   }
 
   fact = Fact { place, says, step, least, anchor }
-  PrintedRow { fact, adds: read_seconds(adds), total: read_seconds(total) }
+  is_worst_case = so.contains(" may be ")
+  PrintedRow { fact, is_worst_case, adds: read_seconds(adds), total: read_seconds(total) }
 }
 
 fn read_seconds(cell: Str) -> Int { cell.trim_suffix("s").to_int() else panic("it's seconds") }
 
-// The reader has only the files and what's printed.
-test "each row is what its line says, and the rows add up to a conflict" (seed: u64) {
-  source = Nested(seed)
-  if source.meaning.is_possible() { return }
-
-  lines = text(plan_of_files(source)).lines().map(line => Text(line))
+// Returns the rows, which have to close and add up to a conflict.
+fn read_cycle(report: Str) -> List<PrintedRow> {
+  lines = report.lines()
   rows = lines[3..lines.size - 2].map(line => read_row(line))
   first = rows[0].fact.anchor
   var reached = first, total = 0
   for row in rows {
-    expect source.meaning.facts.has(row.fact)
     expect row.fact.anchor == reached
     reached = row.fact.step
     total += row.fact.least
@@ -90,4 +92,95 @@ test "each row is what its line says, and the rows add up to a conflict" (seed: 
 
   expect reached == first and total > 0
   expect lines.last() == "Together they put {first} at least {total}s after itself."
+  rows
+}
+
+// The reader has only the files and what's printed.
+test "each row is what its line says, and the rows add up to a conflict" (seed: u64) {
+  source = Nested(seed)
+  if source.meaning.is_possible() { return }
+
+  for row in read_cycle(text(plan_of_files(source))) {
+    expect source.meaning.facts.has(row.fact) and not row.is_worst_case
+  }
+}
+
+fn doubt_report(source: Str) -> Text? {
+  plan = plan_of(source)
+  _ = Guarantee(table_of(source).distances, plan.expectations) catch Doubt(doubt) {
+    return doubt_text(plan, doubt)
+  }
+
+  none
+}
+
+// Checks a row against its line, and returns the position of the gap that it uses, if any.
+fn gap_behind(row: PrintedRow, game: Game) -> Int? {
+  Fact { place, says, step, least, anchor } = row.fact
+  line = (place.trim_prefix("f:").to_int() else panic("it's a line's number")) - 1
+  expect game.text().lines()[line] == says
+
+  position: Int? = if line < game.sample.step_count {
+    game.expected.find_where(gap => gap.step == line)
+  } else {
+    line - game.sample.step_count + game.expected.size
+  }
+
+  var meanings = List<(Text, Int?, Text)>()
+  if line < game.sample.step_count { meanings.push((step_name(line), 0, "start")) }
+  if position is some(index) {
+    expect index < game.expected.size or not row.is_worst_case
+    gap = game.sample.gaps[index]
+    (low, high) = if row.is_worst_case {
+      (gap.latest, gap.earliest)
+    } else {
+      (gap.earliest, gap.latest)
+    }
+
+    meanings.push((step_name(gap.step), low, step_name(gap.anchor)))
+    meanings.push((step_name(gap.anchor), high.map(most => -most), step_name(gap.step)))
+  }
+
+  expect meanings.has((step, least, anchor))
+  position
+}
+
+test "the lines of a cycle are enough to lose the game, and each row says what its line does" (
+  seed: u64,
+) {
+  for whole in game.several(seed, 5) {
+    report = doubt_report(whole.text()) else continue
+    used = read_cycle(report).filter_map(row => gap_behind(row, whole))
+    expect not whole.with_only(used).can_be_won()
+  }
+}
+
+test "a cycle names the gap that makes a step due, though other lines give the same limit" {
+  source = """
+    procedure p
+      expect lock 2s..45s after start
+      step record
+      step other
+      other 1s.. after record
+      other ..1s after lock
+      record 0s.. before lock
+      record 3s.. after start
+    """
+
+  rows = read_cycle(doubt_report(source) else panic("it isn't sure"))
+  expect rows.map(row => row.fact.place) == ["f:8", "f:7", "f:2"]
+}
+
+test "one second is enough for a doubt, among the largest gaps" {
+  var source = "procedure p\nstep s0\nstep t0\nt0 0 after s0\nexpect lock 1..9 after s4\n"
+  for chain in ["s", "t"] {
+    for step in 1..=4 {
+      range = if chain == "s" { "999999999.." } else { "..999999999" }
+      source.add("step {chain}{step}\n{chain}{step} {range} after {chain}{step - 1}\n")
+    }
+  }
+
+  expect doubt_report(source + "lock ..9 after t4") is none
+  rows = read_cycle(doubt_report(source + "lock ..8 after t4") else panic("it isn't sure"))
+  expect rows.last()?.total == 1
 }

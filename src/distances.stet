@@ -118,6 +118,10 @@ pub fn derive(step_count: Size, bounds: [Bound]) -> Distances? {
 
 pub fn Distances.between(self, from: Size, to: Size) -> Int? { @rows[from][to] }
 
+pub fn Distances.bound(self, from: Size, to: Size) -> Bound {
+  Bound { from, to, most: @rows[from][to] else panic("there's a limit"), is_derived: true }
+}
+
 pub fn Distances.earliest(self, step: Size) -> Int {
   -(@rows[step][start] else panic("no step comes before start"))
 }

@@ -74,12 +74,7 @@ pub fn Game.sure_finishes(self, times: [Int?], now: Int) -> List<List<Int>> {
   if @is_broken(times, now) { return [] }
   if times.all(time => time is not none) { return [times.filter_map(time => time)] }
 
-  could_come = @could_come(times, now)
-  mine = List
-    .filled_by(times.size, step => Size(step))
-    .filter(step => times[step] is none and not @is_expected(step))
-  due = mine.filter(step => could_come.any(gap => @sample.is_written_later(gap.step, step)))
-
+  (mine, due) = @my_steps(times, now)
   var all = List<List<Int>>()
   for seen in @satellite_moves(times, now) {
     answers = with_any(seen, mine, due, now).flat_map(next => @sure_finishes(next, now + 1))
@@ -88,6 +83,40 @@ pub fn Game.sure_finishes(self, times: [Int?], now: Int) -> List<List<Int>> {
   }
 
   all
+}
+
+// Keeps just the gaps at those positions. A step that loses its expect line becomes mine.
+pub fn Game.with_only(self, positions: [Int]) -> Game {
+  kept = Set.of(positions).keys().sorted()
+  Game {
+    sample: Sample { ..@sample, gaps: kept.map(index => @sample.gaps[index]) },
+    expected: kept.filter(index => index < @expected.size).map(index => @expected[index]),
+  }
+}
+
+// This suits a game that has lost its deadlines, since it gives up after twice the usual time.
+pub fn Game.can_be_won(self) -> Bool { @can_win(@outset(), 0) }
+
+fn Game.can_win(self, times: [Int?], now: Int) -> Bool {
+  if now > 2 * last_second or @is_broken(times, now) { return false }
+  if @sample.gaps.all(gap => times[gap.step] is not none and times[gap.anchor] is not none) {
+    return true
+  }
+
+  (mine, due) = @my_steps(times, now)
+  named = mine.filter(step => @sample.gaps.any(gap => gap.step == step or gap.anchor == step))
+  @satellite_moves(times, now).all(seen => {
+    with_any(seen, named, due, now).any(next => @can_win(next, now + 1))
+  })
+}
+
+// Returns the steps that I have left, and those of them that can't be put off past this second.
+fn Game.my_steps(self, times: [Int?], now: Int) -> (List<Size>, List<Size>) {
+  could_come = @could_come(times, now)
+  mine = List
+    .filled_by(times.size, step => Size(step))
+    .filter(step => times[step] is none and not @is_expected(step))
+  (mine, mine.filter(step => could_come.any(gap => @sample.is_written_later(gap.step, step))))
 }
 
 pub fn Game.satellite_moves(self, times: [Int?], now: Int) -> List<List<Int?>> {
@@ -132,6 +161,7 @@ test "plenty of games are sure, plenty aren't, and plenty have valid finishes th
   for game in several(1, 100) {
     finishes = game.sure_finishes(game.outset(), 0)
     expect game.sample.is_possible() and finishes.all(times => game.sample.is_valid(times))
+    expect game.can_be_won() == not finishes.is_empty()
     if finishes.is_empty() { continue }
     sure += 1
     seconds = List.filled_by(last_second + 1, time => time)

@@ -3,6 +3,7 @@
 // The pass is sure just if they run out without a contradiction.
 import ./bounds { Bound, Expectation }
 import ./distances { Distances }
+import ./doubt { Doubt, Leg }
 import ./hold_offs { HoldOff }
 import ./lateness { Lateness }
 
@@ -13,10 +14,13 @@ pub type Guarantee {
   pub readonly hold_offs: List<HoldOff>,
 }
 
-pub data Unsure {}
+type Search {
+  distances: Distances,
+  expectations: List<Expectation>,
+  reasons: Map<Size, List<Leg>> = Map(),
+}
 
-type Search { distances: Distances, expectations: List<Expectation> }
-
+// Fails with a Doubt if the pass isn't sure.
 pub fn Guarantee.new(take distances: Distances, expectations: [Expectation]) -> Guarantee {
   // Deadlines travel back in time, so beginning with the last step takes the fewest rounds.
   last_first = expectations.sorted_by(each => -distances.earliest(each.step))
@@ -28,12 +32,10 @@ pub fn Guarantee.new(take distances: Distances, expectations: [Expectation]) -> 
     if search.distances.bounds.size == known { break }
   }
 
-  all_hold_offs = expectations.flat_map(late => {
-    hold_offs.of(search.distances, Lateness(search.distances, expectations, late))
-  })
-
-  search.allow_for_hold_offs(all_hold_offs)
-  Guarantee { distances: take search.distances, expectations, hold_offs: all_hold_offs }
+  var sure = take search.distances
+  all = expectations.flat_map(late => hold_offs.of(sure, Lateness(sure, expectations, late)))
+  hold_offs.sharpen(edit sure, all)
+  Guarantee { distances: sure, expectations, hold_offs: all }
 }
 
 // Whatever has to come before an expected step can't wait to see it, so it has to be in time for
@@ -42,7 +44,11 @@ fn Search.allow_for_early_steps(edit self) {
   loop {
     known = @distances.bounds.size
     for early in copy @expectations {
-      for bound in @distances.news(early_bounds(@distances, @expectations, early)) { @add(bound) }
+      for bound in @distances.news(early_bounds(@distances, @expectations, early)) {
+        if @distances.implies(bound) { continue }
+        rest = @distances.bound(early.step, bound.to)
+        @add(bound, [:early(early), if rest.most < 0 { :path(rest) } else { :written_order(rest) }])
+      }
     }
 
     if @distances.bounds.size == known { return }
@@ -71,7 +77,10 @@ fn is_due_before(distances: Distances, all: [Expectation], step: Size, early: Ex
 fn Search.allow_for_late_step(edit self, late: Expectation) {
   known = @distances.bounds.size
   lateness = Lateness(@distances, @expectations, late)
-  for bound in @distances.news(late_bounds(lateness)) { @add(bound) }
+  for bound in @distances.news(late_bounds(lateness)) {
+    if not @distances.implies(bound) { @add(bound, lateness.reason(@distances, bound.from)) }
+  }
+
   if @distances.bounds.size > known { @allow_for_early_steps() }
 }
 
@@ -86,19 +95,12 @@ fn late_bounds(lateness: Lateness) -> List<Bound> {
   found
 }
 
-// This rules out no more finishes, but makes the distances exact.
-fn Search.allow_for_hold_offs(edit self, all: [HoldOff]) {
-  loop {
-    known = @distances.bounds.size
-    for hold_off in all {
-      for bound in @distances.news(hold_off.bounds(@distances)) { @add(bound) }
-    }
-
-    if @distances.bounds.size == known { return }
+fn Search.add(edit self, bound: Bound, take reason: List<Leg>) {
+  if @distances.contradicts(bound) {
+    reason.push(:path(@distances.bound(bound.to, bound.from)))
+    fail Doubt { bounds: @distances.bounds, reasons: @reasons, legs: reason }
   }
-}
 
-fn Search.add(edit self, bound: Bound) {
-  if @distances.contradicts(bound) { fail Unsure {} }
-  if not @distances.implies(bound) { @distances.add(bound) }
+  @reasons[@distances.bounds.size] = reason
+  @distances.add(bound)
 }

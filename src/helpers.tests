@@ -4,6 +4,7 @@ import ./nested { Nested }
 import ./plan { Plan }
 import ./syntax { Library }
 import ./table { Table }
+import ./doubt
 
 // Returns the plan of the first procedure in the text, as if it came from a file named f.
 pub fn plan_of(text: Str) -> Plan {
@@ -25,7 +26,7 @@ pub fn table_of(text: Str) -> Table {
 
 // Returns none if the pass isn't sure.
 pub fn guarantee_of(text: Str) -> Guarantee? {
-  Guarantee(table_of(text).distances, plan_of(text).expectations) catch guarantee.Unsure(_) {
+  Guarantee(table_of(text).distances, plan_of(text).expectations) catch doubt.Doubt(_) {
     return none
   }
 }

@@ -22,8 +22,23 @@ pub fn of(distances: Distances, lateness: Lateness) -> List<HoldOff> {
   found
 }
 
+// Makes the distances exact for the finishes that keep to the hold-offs.
+pub fn sharpen(edit distances: Distances, all: [HoldOff]) {
+  loop {
+    known = distances.bounds.size
+    for hold_off in all {
+      for bound in distances.news(hold_off.bounds(distances)) {
+        if distances.contradicts(bound) { panic("a sure pass has a finish") }
+        if not distances.implies(bound) { distances.add(bound) }
+      }
+    }
+
+    if distances.bounds.size == known { return }
+  }
+}
+
 // Returns the bounds that follow whichever way it's met.
-pub fn HoldOff.bounds(self, distances: Distances) -> List<Bound> {
+fn HoldOff.bounds(self, distances: Distances) -> List<Bound> {
   var found = List<Bound>()
   for to in 0..distances.step_count {
     if_lapsed = distances.between(@unless, to) else continue

@@ -5,6 +5,7 @@ import system
 import ./bounds { meets_all }
 import ./conflict_report
 import ./distances
+import ./guarantee { Guarantee }
 import ./plan { Plan }
 import ./replay { Replay, Violation }
 import ./source { Location, Mistake }
@@ -64,6 +65,13 @@ fn run(command: Command) -> Exit {
     :compile(files, options) => {
       plan = load(files, options.procedure)
       table = compile(plan) else return report_conflict(plan)
+      if not plan.expectations.is_empty() {
+        _ = Guarantee(table.distances, plan.expectations) catch doubt {
+          print(conflict_report.doubt_text(plan, doubt))
+          return :bad_timing
+        }
+      }
+
       print(table_report.text(plan, table))
       :success
     }

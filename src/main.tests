@@ -461,3 +461,48 @@ test "a short file that expands too far is refused" with scenarios {
       == bad_input("empty:1: procedure `p0` is too large: more than 10,000 inclusions")
   })
 }
+
+test "a pass that isn't sure exits with 1, and takes the satellite at its worst" with scenarios {
+  source = """
+    procedure p
+      step sweep
+      expect lock 2s..45s after sweep
+      step warm
+      sweep 10s..40s after start
+      warm 5s..20s before lock
+    """
+
+  stdout = """
+    p can't be guaranteed. These constraints form a cycle:
+
+    line      says                             so                                adds  total
+    p.proc:3  expect lock 2s..45s after sweep  lock may be 45s after sweep       +45s   +45s
+    p.proc:6  warm 5s..20s before lock         warm is at most 20s before lock   -20s   +25s
+    p.proc:6  warm 5s..20s before lock         lock is at least 5s after warm     +5s   +30s
+    p.proc:3  expect lock 2s..45s after sweep  sweep may be only 2s before lock   -2s   +28s
+
+    Together they put sweep at least 28s after itself.
+
+    """
+
+  with_tool(() => {
+    write_file("p.proc", source)
+    expect run_command("compile p.proc") == CommandResult { exit_code: 1, stdout }
+  })
+}
+
+test "an expected step that could share its anchor's second exits with 2" with scenarios {
+  source = """
+    procedure p
+      step sweep
+      expect lock 2s..45s after sweep
+      expect ack 0s..5s after lock
+    """
+
+  with_tool(() => {
+    write_file("p.proc", source)
+    expect run_command("compile p.proc") == bad_input(
+      "p.proc:4: `0s..5s` can't be an expected step's range: give both ends, the first at least 1s"
+    )
+  })
+}
