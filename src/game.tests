@@ -85,6 +85,25 @@ pub fn Game.sure_finishes(self, times: [Int?], now: Int) -> List<List<Int>> {
   all
 }
 
+// Returns each step that's next in one of the finishes, with its time. Mine keep the written order,
+// and can't count on what the satellite has yet to do in that second.
+pub fn Game.moves(self, finishes: [List<Int>], times: [Int?]) -> List<(Size, Int)> {
+  pending = pending_steps(times)
+  var moves = List<(Size, Int)>()
+  for step in pending {
+    is_behind = pending.any(other => @sample.is_written_later(step, other))
+    if is_behind and not @is_expected(step) { continue }
+    for time in 0..=last_second {
+      if model.with_next(finishes, pending, step, time).is_empty() { continue }
+      var next = copy times
+      next[step] = time
+      if @is_expected(step) or @can_win(next, time) { moves.push((step, time)) }
+    }
+  }
+
+  moves
+}
+
 // Keeps just the gaps at those positions. A step that loses its expect line becomes mine.
 pub fn Game.with_only(self, positions: [Int]) -> Game {
   kept = Set.of(positions).keys().sorted()
@@ -113,13 +132,15 @@ fn Game.can_win(self, times: [Int?], now: Int) -> Bool {
 // Returns the steps that I have left, and those of them that can't be put off past this second.
 fn Game.my_steps(self, times: [Int?], now: Int) -> (List<Size>, List<Size>) {
   could_come = @could_come(times, now)
-  mine = List
-    .filled_by(times.size, step => Size(step))
-    .filter(step => times[step] is none and not @is_expected(step))
+  mine = pending_steps(times).filter(step => not @is_expected(step))
   (mine, mine.filter(step => could_come.any(gap => @sample.is_written_later(gap.step, step))))
 }
 
-pub fn Game.satellite_moves(self, times: [Int?], now: Int) -> List<List<Int?>> {
+pub fn pending_steps(times: [Int?]) -> List<Size> {
+  List.filled_by(times.size, step => Size(step)).filter(step => times[step] is none)
+}
+
+fn Game.satellite_moves(self, times: [Int?], now: Int) -> List<List<Int?>> {
   could_come = @could_come(times, now)
   must_come = could_come.filter(gap => times[gap.anchor].map(time => now - time) == gap.latest)
   with_any(times, could_come.map(gap => gap.step), must_come.map(gap => gap.step), now)

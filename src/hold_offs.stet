@@ -48,3 +48,25 @@ fn HoldOff.bounds(self, distances: Distances) -> List<Bound> {
 
   found
 }
+
+// Leaves out each one that its step meets just by waiting for a step that holds off too.
+pub fn reduce(distances: Distances, all: [HoldOff]) -> List<HoldOff> {
+  var kept = List<HoldOff>()
+  for group in all.chunks_by(hold_off => hold_off.unless) {
+    kept.append(group.filter(each => not group.any(other => other.covers(each, distances))))
+  }
+
+  kept
+}
+
+fn HoldOff.covers(self, other: HoldOff, distances: Distances) -> Bool {
+  links.between(distances, other.step, @step) is some(link)
+    and link.waits
+    and @least - link.most >= other.least
+}
+
+// Either way, the step is no earlier than the satellite's first chance. Says whether its link to
+// the anchor asks no more than that.
+pub fn HoldOff.implies_link(self, distances: Distances) -> Bool {
+  distances.between(@step, @anchor) == distances.between(@unless, @anchor)
+}

@@ -9,6 +9,7 @@ import ./guarantee { Guarantee }
 import ./plan { Plan }
 import ./replay { Replay, Violation }
 import ./source { Location, Mistake }
+import ./sure_table { SureTable }
 import ./syntax { Library }
 import ./table { Table }
 import ./table_report
@@ -64,14 +65,8 @@ fn run(command: Command) -> Exit {
   match command {
     :compile(files, options) => {
       plan = load(files, options.procedure)
+      if not plan.expectations.is_empty() { return print_sure_table(plan) }
       table = compile(plan) else return report_conflict(plan)
-      if not plan.expectations.is_empty() {
-        _ = Guarantee(table.distances, plan.expectations) catch doubt {
-          print(conflict_report.doubt_text(plan, doubt))
-          return :bad_timing
-        }
-      }
-
       print(table_report.text(plan, table))
       :success
     }
@@ -104,6 +99,18 @@ fn compile(plan: Plan) -> Table? {
   }
 
   Table(try distances.derive(plan.steps.size, plan.bounds))
+}
+
+fn print_sure_table(plan: Plan) -> Exit {
+  valid = distances.derive(plan.steps.size, plan.bounds) else return report_conflict(plan)
+  found = Guarantee(valid, plan.expectations) catch doubt {
+    print(conflict_report.doubt_text(plan, doubt))
+    return :bad_timing
+  }
+
+  sure = SureTable(found)
+  print(table_report.text(plan, sure.table, sure.hold_offs))
+  :success
 }
 
 // Answers each line as it arrives, so that an operator can type them during a pass. For the same

@@ -506,3 +506,58 @@ test "an expected step that could share its anchor's second exits with 2" with s
     )
   })
 }
+
+test "the table leaves out the times that need luck" with scenarios {
+  source = """
+    procedure p
+      step sweep
+      expect lock 2s..45s after sweep
+      step send
+      sweep 10s..40s after start
+      send 1s..30s after lock
+      send ..70s after start
+    """
+
+  stdout = """
+    p: 3 steps, 2 gaps kept
+
+    step   window    gaps
+    sweep  10s..24s
+    lock   12s..69s  2s..45s after sweep  (expected)
+    send   13s..70s  1s..30s after lock   (waits)
+
+    """
+
+  with_tool(() => {
+    write_file("p.proc", source)
+    expect run_command("compile p.proc") == CommandResult { stdout }
+  })
+}
+
+test "an expected step's own gap is always shown, even if its anchor is start" with scenarios {
+  source = """
+    procedure contact
+      expect rise 30s..40s after start
+      include dump as science
+      science.begin 5s..45s after rise
+      science.stop ..4m after rise
+    procedure dump
+      step begin
+      expect stop 3m..3m40s after begin
+    """
+
+  stdout = """
+    contact: 3 steps, 3 gaps kept
+
+    step           window      gaps
+    rise           30s..40s    30s..40s after start            (expected)
+    science.begin  35s..60s    5s..20s after rise              (waits)
+    science.stop   215s..280s  180s..220s after science.begin  (expected)
+
+    """
+
+  with_tool(() => {
+    write_file("p.proc", source)
+    expect run_command("compile p.proc") == CommandResult { stdout }
+  })
+}

@@ -76,6 +76,7 @@ pub fn step_name(step: Int) -> Text {
 }
 
 pub fn step_number(name: Str) -> Size {
+  if name == "start" { return 0 }
   Size(name.trim_prefix("s").to_int() else panic("it's a sample's step"))
 }
 

@@ -3,18 +3,20 @@
 import ./model { SampleGap, step_number }
 
 data Window { earliest: Int, latest: Int? }
-data PrintedGap { gap: SampleGap, waits: Bool }
+data PrintedGap { gap: SampleGap, waits: Bool, unless: Size? }
 
 pub type Scheduler {
   windows: Map<Size, Window> = Map(),  // Of the steps that aren't done.
   gaps: List<PrintedGap> = [],
+  times: Map<Size, Int> = Map.of_pairs([(Size(0), 0)]),
   now: Int = 0,
 }
 
 pub fn Scheduler.new(table_text: Str) -> Scheduler {
   var scheduler = Scheduler {}, step: Size = 0
   for line in table_text.lines()[3..] {
-    var words = line.trim_suffix("(waits)").words().list()
+    (cells, mark) = line.cut('(')
+    var words = cells.words().list()
     if not line.starts_with(" ") {
       step = step_number(words.remove(0))
       (some(earliest), latest) = read_range(words.remove(0)) else panic("a window opens")
@@ -25,7 +27,8 @@ pub fn Scheduler.new(table_text: Str) -> Scheduler {
     [range, "after", anchor] = words else panic("the rest is a gap")
     (earliest, latest) = read_range(range)
     gap = SampleGap { step, earliest, latest, anchor: step_number(anchor) }
-    scheduler.gaps.push(PrintedGap { gap, waits: line.ends_with("(waits)") })
+    unless = (mark else "").strip_prefix("unless ").map(rest => step_number(rest.cut(' ').0))
+    scheduler.gaps.push(PrintedGap { gap, waits: mark is not none, unless })
   }
 
   scheduler
@@ -44,15 +47,19 @@ fn read_end(text: Str) -> Int? {
 // Returns each enabled step, with each time up to `last` that's in its window and passes no
 // deadline.
 pub fn Scheduler.moves(self, last: Int) -> List<(Size, Int)> {
-  deadline = @windows.filter_map((_, window) => window.latest).min() else last
+  deadline = @deadline() else last
   var moves = List<(Size, Int)>()
   for step, window in @windows {
     if not @is_enabled(step) { continue }
-    for time in max(@now, window.earliest)..=min(deadline, last) { moves.push((step, time)) }
+    for time in max(@now, window.earliest)..=min(deadline, last) {
+      if not @holds_off(step, time) { moves.push((step, time)) }
+    }
   }
 
   moves.sorted()
 }
+
+pub fn Scheduler.deadline(self) -> Int? { @windows.filter_map((_, window) => window.latest).min() }
 
 fn Scheduler.is_enabled(self, step: Size) -> Bool {
   not @gaps.any(
@@ -60,11 +67,23 @@ fn Scheduler.is_enabled(self, step: Size) -> Bool {
   )
 }
 
+fn Scheduler.holds_off(self, step: Size, time: Int) -> Bool {
+  @gaps.any(printed => {
+    printed.gap.step == step
+      and printed.unless is some(expected)
+      and @windows.has(expected)
+      and printed.gap.earliest is some(least)
+      and time < @times[printed.gap.anchor] + least
+  })
+}
+
 // Each gap that names the step narrows the window at its other end.
 pub fn Scheduler.after(self, step: Size, time: Int) -> Scheduler {
-  var windows = @windows
+  var windows = @windows, times = @times
+  times[step] = time
   windows.retain((other, _) => other != step)
   for printed in @gaps {
+    if printed.unless is not none { continue }
     gap = printed.gap
     if gap.anchor == step and edit windows.get(gap.step) is some(window) {
       window.narrow(gap.earliest.map(least => time + least), gap.latest.map(most => time + most))
@@ -75,7 +94,7 @@ pub fn Scheduler.after(self, step: Size, time: Int) -> Scheduler {
     }
   }
 
-  Scheduler { windows, gaps: @gaps, now: time }
+  Scheduler { windows, gaps: @gaps, times, now: time }
 }
 
 fn Window.narrow(edit self, earliest: Int?, latest: Int?) {

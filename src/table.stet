@@ -19,7 +19,12 @@ pub type Table { pub readonly distances: Distances, pub readonly links: List<Lin
 
 // A link is only left out in favor of two that were settled before it, so two links can never each
 // be dropped for the other. That makes any order safe, and link_order's makes the table small.
-pub fn Table.new(take distances: Distances) -> Table {
+// The links between the `given` pairs are kept anyway, so they're settled first.
+pub fn Table.new(
+  take distances: Distances,
+  given: [(Size, Size)] = [],
+  expected: Set<Size> = Set(),
+) -> Table {
   claim result.distances == old distances
 
   step_count = distances.step_count
@@ -28,6 +33,13 @@ pub fn Table.new(take distances: Distances) -> Table {
   var neighbors = List.filled(step_count, List<Size>())
   all_steps = List.filled_by(step_count, step => Size(step))
   has_twin = all_steps.map(step => distances.twins(step).size > 1)
+  for (from, to) in given {
+    kept.push(links.between(distances, from, to) else panic("a given link exists"))
+    neighbors[from].push(to)
+    neighbors[to].push(from)
+    settled[from][to] = true
+  }
+
   candidates = link_order.all_links(distances)
   for index, link in candidates {
     invariant every earlier in candidates[..index] { settled[earlier.from][earlier.to] }
@@ -37,14 +49,16 @@ pub fn Table.new(take distances: Distances) -> Table {
       }
     }
 
+    if settled[link.from][link.to] { continue }
+
     // If any two links replace this one, then so do two of which one was kept. The exception is
     // a deadline, whose detour may arrive by a bare wait for a twin of its step.
     is_needed = link.is_window()
-      or not (has_detour(distances, settled, link, neighbors[link.from])
-        or has_detour(distances, settled, link, neighbors[link.to])
+      or not (has_detour(distances, settled, link, neighbors[link.from], expected)
+        or has_detour(distances, settled, link, neighbors[link.to], expected)
         or (not link.waits
           and has_twin[link.to]
-          and has_detour(distances, settled, link, all_steps)))
+          and has_detour(distances, settled, link, all_steps, expected)))
 
     if is_needed {
       kept.push(link)
@@ -58,7 +72,13 @@ pub fn Table.new(take distances: Distances) -> Table {
   Table { distances, links: kept }
 }
 
-fn has_detour(distances: Distances, settled: [List<Bool>], direct: Link, vias: [Size]) -> Bool {
+fn has_detour(
+  distances: Distances,
+  settled: [List<Bool>],
+  direct: Link,
+  vias: [Size],
+  expected: Set<Size>,
+) -> Bool {
   proved require is_link_of(distances, direct)
   proved require settled.size == distances.step_count
   claim every progress: Progress {
@@ -69,7 +89,10 @@ fn has_detour(distances: Distances, settled: [List<Bool>], direct: Link, vias: [
     if not (settled[direct.from][via] and settled[via][direct.to]) { continue }
     first = links.between(distances, direct.from, via) else panic("a settled link exists")
     second = links.between(distances, via, direct.to) else panic("a settled link exists")
-    if can_replace(first, second, direct) { return true }
+    if not can_replace(first, second, direct) { continue }
+
+    // The satellite doesn't wait, so its step can't pass on an order within a second.
+    if not (direct.is_bare_wait() and expected.has(via)) { return true }
   }
 
   false

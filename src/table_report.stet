@@ -1,24 +1,36 @@
 // Prints a dispatch table, with its gaps written as a procedure's are.
 import unicode
-import ./bounds { start }
+import ./bounds { Expectation, start }
+import ./hold_offs { HoldOff }
 import ./links
 import ./plan { Plan }
 import ./seconds { Range }
 import ./table { Table }
 
 // What the table says about one step. A link between two steps goes in the row of the later one.
-data Row { waits_for: List<Size> = [], gaps: Map<Size, Range> = Map() }
+data Row {
+  waits_for: List<Size> = [],
+  gaps: Map<Size, Range> = Map(),
+  own_anchor: Size? = none,  // For an expected step.
+  hold_offs: List<HoldOff> = [],
+}
 
-pub fn text(plan: Plan, table: Table) -> Text {
+pub fn text(plan: Plan, table: Table, hold_offs: [HoldOff] = []) -> Text {
   order = step_order(table)
-  rows = rows_of(table, order)
-  var lines: List<List<Text>> = [["step", "window", "gaps"]]
+  rows = rows_of(table, order, plan.expectations, hold_offs)
+  var lines: List<List<Text>> = [["step", "window", "gaps"]], gap_count = 0
   for step in order {
-    if step != start { lines.append(rows[step].lines(plan, step)) }
+    if step == start { continue }
+    var own_lines = rows[step].gap_lines(plan)
+    gap_count += own_lines.size
+    if own_lines.is_empty() { own_lines.push(["", ""]) }
+    own_lines[0][0] = plan.steps[step]
+    own_lines[0][1] = rows[step].gaps[start].text()
+    lines.append(own_lines)
   }
 
   steps = (plan.steps.size - 1).with_noun("step", "steps")
-  gaps = (rows.sum(row => row.gaps.count((anchor, _) => anchor != start))).with_noun("gap", "gaps")
+  gaps = gap_count.with_noun("gap", "gaps")
   "{plan.name}: {steps}, {gaps} kept\n\n" + unicode.format_table(lines, [])
 }
 
@@ -39,12 +51,24 @@ pub fn step_order(table: Table) -> List<Size> {
   keys.sorted().map(key => key.2)
 }
 
-fn rows_of(table: Table, order: [Size]) -> List<Row> {
+fn rows_of(
+  table: Table,
+  order: [Size],
+  expectations: [Expectation],
+  hold_offs: [HoldOff],
+) -> List<Row> {
   var position = List.filled(order.size, 0)
   for index, step in order { position[step] = index }
 
   var rows = List.filled(order.size, Row {})
+  for each in expectations { rows[each.step].own_anchor = each.anchor }
+  for each in hold_offs { rows[each.step].hold_offs.push(each) }
   for link in table.links {
+    is_said = rows[link.from].hold_offs.any(each => {
+      each.anchor == link.to and each.implies_link(table.distances)
+    })
+
+    if is_said and not link.is_window() { continue }
     if link.waits and link.to != start { rows[link.from].waits_for.push(link.to) }
     if position[link.from] > position[link.to] {
       rows[link.from].gaps.get_or_insert(link.to, Range {}).earliest = -link.most
@@ -56,17 +80,22 @@ fn rows_of(table: Table, order: [Size]) -> List<Row> {
   rows
 }
 
-// Takes a line for each gap, or one if there are none.
-fn Row.lines(self, plan: Plan, step: Size) -> List<List<Text>> {
+// Returns a line for each gap, with the step and its window left blank.
+fn Row.gap_lines(self, plan: Plan) -> List<List<Text>> {
   var lines = List<List<Text>>()
   for anchor in @gaps.keys().sorted() {
-    if anchor == start { continue }
     gap = "{@gaps[anchor].text()} after {plan.steps[anchor]}"
-    lines.push(["", "", gap, if @waits_for.has(anchor) { "(waits)" } else { "" }])
+    if @own_anchor == anchor {
+      lines.push(["", "", gap, "(expected)"])
+    } else if anchor != start {
+      lines.push(["", "", gap, if @waits_for.has(anchor) { "(waits)" } else { "" }])
+    }
   }
 
-  if lines.is_empty() { lines.push(["", ""]) }
-  lines[0][0] = plan.steps[step]
-  lines[0][1] = @gaps[start].text()
+  for each in @hold_offs {
+    gap = "{each.least}s.. after {plan.steps[each.anchor]}"
+    lines.push(["", "", gap, "(unless {plan.steps[each.unless]} is done)"])
+  }
+
   lines
 }

@@ -1,7 +1,9 @@
 import random
-import ./helpers { plan_of, table_of }
+import ./game { Game }
+import ./helpers { guarantee_of, plan_of, table_of }
 import ./model { Pass, Sample }
 import ./scheduler { Scheduler }
+import ./sure_table { SureTable }
 
 fn printed(source: Str) -> Text { text(plan_of(source), table_of(source)) }
 
@@ -110,6 +112,79 @@ test "a scheduler who overlooks any end of a printed gap can go wrong" (seed: u6
       for careless in scheduler.with_an_end_dropped() {
         expect careless.can_differ_from(scheduler, model.horizon)
       }
+    }
+  }
+}
+
+fn printed_if_sure(source: Str) -> Text? {
+  sure = SureTable(try guarantee_of(source))
+  text(plan_of(source), sure.table, sure.hold_offs)
+}
+
+const sweep = "procedure p\nstep sweep\nexpect lock 2s..45s after sweep\nstep record\n"
+
+test "a gap that lapses is shown once, for the first step that it holds off" {
+  source = sweep + "record -20s.. after lock\nstep stop\nstop 9s.. after record"
+  expect printed_if_sure(source) == """
+    p: 4 steps, 4 gaps kept
+
+    step    window  gaps
+    sweep   0s..
+    lock    2s..    2s..45s after sweep  (expected)
+    record  2s..    -20s.. after lock
+                    25s.. after sweep    (unless lock is done)
+    stop    11s..   9s.. after record    (waits)
+
+    """
+
+  expect printed_if_sure(source + "\nrecord 5s.. after sweep") is some(output)
+    and output.contains("5s.. after sweep     (waits)")
+}
+
+test "an expected step's own gap replaces one to a step that moves with its anchor" {
+  expect printed_if_sure(sweep + "sweep 5s after record") is some(output)
+    and output.starts_with("p: 3 steps, 2 gaps kept")
+}
+
+test "an order that passes through an expected step is kept, though the satellite goes first" {
+  source = "procedure p\nstep s1\nexpect s2 2..9 after start\nstep s3\n"
+  output = printed_if_sure(source + "s1 0.. before s2\ns3 0.. after s2") else panic("it's sure")
+  expect Scheduler(output).after(2, 2).moves(9) == [(1, 2)]
+}
+
+// The satellite takes no notice of the table, and may come before or after my steps in a second.
+fn play_from_print(whole: Game, output: Str, edit rng: random.Rng) {
+  var scheduler = Scheduler(output), times = whole.outset(), pending = Pass(whole.sample).pending
+  var finishes = whole.sure_finishes(times, 0)
+  while not pending.is_empty() {
+    expect scheduler.deadline()
+      == pending.filter_map(step => finishes.map(finish => finish[step]).max()).min()
+
+    moves = whole.moves(finishes, times)
+    expect scheduler.moves(game.last_second + 1).filter(move => not whole.is_expected(move.0))
+      == moves.filter(move => not whole.is_expected(move.0))
+
+    (step, time) = rng.choice(moves) else panic("the pass is stuck")
+    times[step] = time
+    scheduler = scheduler.after(step, time)
+    finishes = model.with_next(finishes, pending, step, time)
+    pending.retain(other => other != step)
+  }
+
+  expect whole.sample.is_valid(times.filter_map(time => time))
+}
+
+test "the printed table alone offers just the moves that keep the pass sure" (seed: u64) {
+  var rng = random.new(seed)
+  for whole in game.several(seed, 8) {
+    output = printed_if_sure(whole.text()) else continue
+    play_from_print(whole, output, edit rng)
+
+    own_gaps = output.lines().filter(line => line.ends_with("(expected)"))
+    expect own_gaps.size == whole.expected.size
+    for gap in whole.expected {
+      range = Range { earliest: gap.earliest, latest: gap.latest }.text()
+      expect own_gaps.any(line => line.contains(" {range} after {model.step_name(gap.anchor)} "))
     }
   }
 }
