@@ -162,6 +162,13 @@ fn unbounded(step_count: Size) -> Distances {
   Distances { step_count, bounds: [], order: WrittenOrder(step_count), rows }
 }
 
+// Adds the bound, unless it's implied.
+pub fn Distances.tighten(edit self, bound: Bound) {
+  require not @contradicts(bound)
+
+  if not @implies(bound) { @add(bound) }
+}
+
 pub fn Distances.add(edit self, bound: Bound) {
   proved require bound.from < @step_count and bound.to < @step_count
   proved require is_within(0, joined(bound.most, @rows[bound.to][bound.from]))

@@ -27,10 +27,7 @@ pub fn sharpen(edit distances: Distances, all: [HoldOff]) {
   loop {
     known = distances.bounds.size
     for hold_off in all {
-      for bound in distances.news(hold_off.bounds(distances)) {
-        if distances.contradicts(bound) { panic("a sure pass has a finish") }
-        if not distances.implies(bound) { distances.add(bound) }
-      }
+      for bound in distances.news(hold_off.bounds(distances)) { distances.tighten(bound) }
     }
 
     if distances.bounds.size == known { return }

@@ -3,10 +3,13 @@ import unicode
 import ./bounds { start }
 import ./dispatch { Deadline, Dispatch, Refusal }
 import ./forecast { Window }
+import ./guarantee { Guarantee }
 import ./links
+import ./outlook { Outlook }
 import ./plan { Plan }
 import ./seconds { Range }
 import ./source { Location, Mistake }
+import ./sure_forecast
 import ./table { Table }
 import ./table_report
 
@@ -15,10 +18,14 @@ const max_time = 1_000_000_000_000_000_000
 
 data Entry { step: Size, time: Int, location: Location }
 
+// What a screen says about one step. It can't be next until its first chance.
+data Row { step: Size, window: Window, first_chance: Int, awaited: List<Size> }
+
 pub type Replay {
   plan: Plan,
   dispatch: Dispatch,
   order: List<Size>,
+  outlook: Outlook?,  // Only screens use it, and only while some expected step is still to come.
 
   // A log may list one second's steps in any order, so these are kept until their turn comes.
   held: Map<Size, Entry> = Map(),
@@ -28,7 +35,13 @@ pub type Replay {
 pub data Violation { report: Text }
 
 pub fn Replay.new(take plan: Plan, take table: Table) -> Replay {
-  Replay { plan, order: table_report.step_order(table), dispatch: Dispatch(table) }
+  outlook: Outlook? = if plan.expectations.is_empty() {
+    none
+  } else {
+    Outlook(table.distances, plan.expectations)
+  }
+
+  Replay { plan, outlook, order: table_report.step_order(table), dispatch: Dispatch(table) }
 }
 
 pub fn Replay.opening(self) -> Text { @heading(start) + @screen() }
@@ -57,7 +70,16 @@ pub fn Replay.follow(edit self, line: [u8], location: Location) -> Text {
     output.add(@heading(next.step))
   }
 
+  @update_outlook()
   output + @screen()
+}
+
+fn Replay.update_outlook(edit self) {
+  edit outlook = @outlook else return
+  var progress = copy @dispatch.progress
+  for step, entry in @held { progress.record(step, entry.time) }
+  outlook.advance(progress)
+  if outlook.is_all_mine() { @outlook = none }
 }
 
 pub fn Replay.closing(self) -> Text {
@@ -131,39 +153,73 @@ fn Replay.missing(self, step: Size, awaited: [Size]) -> List<Size> {
   @unlogged().filter(other => links.between(@dispatch.table.distances, step, other)?.waits == true)
 }
 
+fn Replay.awaited(self, step: Size) -> List<Size> { @missing(step, @dispatch.awaited(step)) }
+
 fn Replay.heading(self, step: Size) -> Text { "{@dispatch.progress.now}s {@plan.steps[step]}\n" }
 
 // Shows what remains after every line so far, including those that are held.
 fn Replay.screen(self) -> Text {
-  windows = forecast.windows_with(@dispatch, @held.keys())
-  deadline = @next_deadline()
-  rows: List<List<Text>> = @unlogged().map(step => [
-    "  {@plan.steps[step]}",
-    window_text(windows[step]),
-    @status(step, windows[step], deadline),
-  ])
+  outlook = @outlook else return @plain_screen() + "\n"
+  if outlook.guarantee() is some(sure) { return @sure_screen(sure) + "\n" }
+  @plain_screen() + "  at risk: finishing depends on the satellite\n\n"
+}
 
+fn Replay.plain_screen(self) -> Text {
+  windows = forecast.windows_with(@dispatch, @held.keys())
+  rows = @unlogged().map(step => {
+    Row {
+      step,
+      window: windows[step],
+      first_chance: windows[step].earliest,
+      awaited: @awaited(step),
+    }
+  })
+
+  @screen_text(rows, @next_deadline())
+}
+
+fn Replay.sure_screen(self, sure: Guarantee) -> Text {
+  (windows, first_chances) = (sure_forecast.windows(sure), sure_forecast.first_chances(sure))
+  plain = @dispatch.table.distances
+  pending = @unlogged()
+  rows = pending.map(step => {
+    awaited = sure_forecast.awaited(sure.distances, plain, step, @awaited(step), pending)
+    Row { step, window: windows[step], first_chance: first_chances[step], awaited }
+  })
+
+  var deadline = @next_deadline()
+  for step in pending {
+    time = windows[step].latest else continue
+    if deadline is some(soonest) and soonest.time <= time { continue }
+    deadline = Deadline { step, time }
+  }
+
+  @screen_text(rows, deadline)
+}
+
+fn Replay.screen_text(self, rows: [Row], deadline: Deadline?) -> Text {
+  lines: List<List<Text>> =
+    rows.map(row => ["  {@plan.steps[row.step]}", window_text(row.window), @status(row, deadline)])
   footer = deadline.map(next => "  next deadline: {@plan.steps[next.step]} by {next.time}s\n")
-  unicode.format_table(rows, []) + (footer else "") + "\n"
+  unicode.format_table(lines, []) + (footer else "")
 }
 
 // Whatever a held step waits for is due in this second, and no deadline can be sooner.
 fn Replay.next_deadline(self) -> Deadline? {
   entry = @first_held() else return @dispatch.next_deadline()
-  awaited = @missing(entry.step, @dispatch.awaited(entry.step))
-  step = awaited.first() else panic("an entry is only held while it waits")
+  step = @awaited(entry.step).first() else panic("an entry is only held while it waits")
   Deadline { step, time: entry.time }
 }
 
 // A step is ready if it could be the very next one.
-fn Replay.status(self, step: Size, window: Window, deadline: Deadline?) -> Text {
-  awaited = @missing(step, @dispatch.awaited(step))
-  if not awaited.is_empty() { return "waits for {@names(awaited)}" }
-  if deadline is some(next) and window.earliest > next.time {
+fn Replay.status(self, row: Row, deadline: Deadline?) -> Text {
+  if not row.awaited.is_empty() { return "waits for {@names(row.awaited)}" }
+  if deadline is some(next) and row.first_chance > next.time {
     return "waits for {@plan.steps[next.step]}"
   }
 
-  "ready"
+  if @plan.expect_lines.has(row.step) { return "expected" }
+  if row.first_chance > row.window.earliest { "ready from {row.first_chance}s" } else { "ready" }
 }
 
 fn Replay.explain(self, refusal: Refusal, step: Size) -> Text {

@@ -1,4 +1,5 @@
 import random
+import ./game { Game }
 import ./helpers { plan_of, table_of }
 import ./model { Pass }
 
@@ -350,4 +351,126 @@ test "a screen takes in every line so far, in whatever order the ties came" (see
 
     expect headed.sorted() == Pass(sample).pending
   }
+}
+
+const at_risk = "  at risk: finishing depends on the satellite\n"
+
+fn check_sure_screen(screen: Str, whole: Game, times: [Int?], finishes: [List<Int>]) {
+  pending = game.pending_steps(times)
+  moves = whole.moves(finishes, times)
+  lines = screen.lines().filter(line => line.starts_with(" "))
+  (rows, rest) = (lines[..pending.size], lines[pending.size..])
+  expect rows.map(row => model.step_number(row.trim().cut(' ').0)).sorted() == pending
+
+  windows = List.filled_by(times.size, step => {
+    all = finishes.map(finish => finish[step])
+    Range { earliest: all.min(), latest: all.max() }
+  })
+
+  deadline = pending.filter_map(step => windows[step].latest).min() else {
+    expect rest.is_empty()
+    return
+  }
+
+  due = pending.filter(step => windows[step].latest == deadline)
+  expect due.any(step => rest == ["  next deadline: {model.step_name(step)} by {deadline}s"])
+
+  for row in rows {
+    words = row.words().list()
+    (step, status) = (model.step_number(words[0]), words[2..].join(" "))
+    expect words[1] == windows[step].text()
+
+    awaited = pending.filter(other => {
+      whole.sample.is_written_later(step, other)
+        or finishes.all(finish => finish[step] > finish[other])
+    })
+
+    if awaited.is_empty() and moves.first_where(move => move.0 == step) is some((_, first)) {
+      ready = if windows[step].earliest == first { "ready" } else { "ready from {first}s" }
+      expect status == if whole.is_expected(step) { "expected" } else { ready }
+    } else {
+      expect not asked_for(row).is_empty()
+      expect asked_for(row).all(other => other != step and (awaited.has(other) or due.has(other)))
+    }
+  }
+}
+
+// Returns what's printed for the line, and whether the replay goes on.
+fn Replay.answer(edit self, step: Size, time: Int) -> (Text, Bool) {
+  (@enter("{time} {model.step_name(step)}"), true) catch Violation(violation) {
+    (violation.report, false)
+  }
+}
+
+// Any line that leaves a valid finish may come, so ties are in any order, and risks come and go.
+test "a screen shows just the sure finishes, or is a plain one that says it's at risk" (seed: u64) {
+  var rng = random.new(seed)
+  for whole in game.several(seed, 5) {
+    var replay = begun(whole.text()), plain = begun(whole.sample.text())
+    var pass = Pass(whole.sample), times = whole.outset()
+    var screen = replay.opening(), plain_screen = plain.opening()
+    loop {
+      finishes = whole.sure_finishes(times, pass.now)
+      if plain_screen.contains("is held") {
+        expect screen == plain_screen
+      } else if finishes.is_empty() {
+        expect screen.replace("expected", "ready")
+          == plain_screen.trim_suffix("\n") + at_risk + "\n"
+      } else {
+        check_sure_screen(screen, whole, times, finishes)
+      }
+
+      (step, time) = rng.choice(pass.right_lines(game.last_second)) else break
+      pass = pass.after(step, time)
+      times[step] = time
+      screen = replay.answer(step, time).0
+      plain_screen = plain.answer(step, time).0
+    }
+
+    expect replay.closing().starts_with("Finished")
+  }
+}
+
+test "lines are accepted, held and refused as if each expect were a step and a gap" (seed: u64) {
+  var rng = random.new(seed)
+  whole = Game(edit rng)
+  var replay = begun(whole.text()), plain = begun(whole.sample.text()), pass = Pass(whole.sample)
+  while rng.choice(pass.right_lines(game.last_second)) is some((next, next_time)) {
+    for step in 0..whole.sample.step_count {
+      for time in 0..=game.last_second + 1 {
+        var trial = copy replay, plain_trial = copy plain
+        (said, goes_on) = trial.answer(step, time)
+        (plain_said, plain_goes_on) = plain_trial.answer(step, time)
+        expect goes_on == plain_goes_on
+        if not goes_on or plain_said.contains("is held") { expect said == plain_said }
+      }
+    }
+
+    pass = pass.after(next, next_time)
+    expect replay.accepts(next, next_time) and plain.accepts(next, next_time)
+  }
+}
+
+const sweep = "procedure p\nstep sweep\nexpect lock 2s..45s after sweep\nstep mine\n"
+
+test "an expected step could still come in the second of the last line" {
+  var replay = begun(sweep + "mine 1s.. before lock\nstep other")
+  _ = replay.enter("10 sweep")
+  expect replay.enter("20 mine").contains(at_risk)
+  expect not replay.enter("21 other").contains(at_risk)
+}
+
+test "a step that has missed the satellite's first second is due at once" {
+  var replay = begun(sweep + "mine 0s.. before lock\nstep other")
+  _ = replay.enter("10 sweep")
+  expect replay.enter("20 other").ends_with("  next deadline: mine by 20s\n\n")
+}
+
+test "a sure screen names a wait that only being sure calls for" {
+  expect begun(sweep + "mine 9s.. before lock").opening().contains("sweep  7s..  waits for mine\n")
+}
+
+test "a pass is judged at the latest time that a log can have" {
+  var replay = begun(sweep + "mine -20s.. after lock")
+  expect replay.enter("1000000000000000000 sweep").contains("ready from 1000000000000000025s")
 }
