@@ -25,17 +25,28 @@ pub fn Guarantee.new(take distances: Distances, expectations: [Expectation]) -> 
   // Deadlines travel back in time, so beginning with the last step takes the fewest rounds.
   last_first = expectations.sorted_by(each => -distances.earliest(each.step))
   var search = Search { distances, expectations: last_first }
-  search.allow_for_early_steps()
-  loop {
-    known = search.distances.bounds.size
-    for late in last_first { search.allow_for_late_step(late) }
-    if search.distances.bounds.size == known { break }
-  }
+  search.settle()
 
-  var sure = take search.distances
-  all = expectations.flat_map(late => hold_offs.of(sure, Lateness(sure, expectations, late)))
-  hold_offs.sharpen(edit sure, all)
-  Guarantee { distances: sure, expectations, hold_offs: all }
+  // Some waits only follow from the hold-offs. They rule out no more finishes, but have to be
+  // shown.
+  hold_offs.add_waits(edit search.distances, search.hold_offs())
+  search.settle()
+  Guarantee { hold_offs: search.hold_offs(), distances: take search.distances, expectations }
+}
+
+fn Search.settle(edit self) {
+  @allow_for_early_steps()
+  loop {
+    known = @distances.bounds.size
+    for late in copy @expectations { @allow_for_late_step(late) }
+    if @distances.bounds.size == known { return }
+  }
+}
+
+fn Search.hold_offs(self) -> List<HoldOff> {
+  @expectations.flat_map(
+    late => hold_offs.of(@distances, Lateness(@distances, @expectations, late))
+  )
 }
 
 // Whatever has to come before an expected step can't wait to see it, so it has to be in time for

@@ -5,6 +5,12 @@ const sweep = "procedure p\nstep sweep\nexpect lock 2s..45s after sweep\nstep mi
 
 fn is_sure(source: Str) -> Bool { guarantee_of(source) is not none }
 
+fn sharpened(found: Guarantee) -> Distances {
+  var exact = found.distances
+  hold_offs.sharpen(edit exact, found.hold_offs)
+  exact
+}
+
 test "I can answer the satellite in its second, but can't foresee it" {
   expect is_sure(sweep + each("mine 0s after lock", "mine 1s..44s before lock"))
   expect not is_sure(sweep + each("mine 1s before lock", "mine 1s..43s before lock"))
@@ -27,14 +33,18 @@ test "a pass is called sure just when I can win the game" (seed: u64) {
   }
 }
 
-test "each distance is the most that any sure finish has" (seed: u64) {
+test "windows and waits are those of the sure finishes, and the hold-offs imply the rest" (
+  seed: u64,
+) {
   for each_game in game.several(seed, 5) {
     found = guarantee_of(each_game.text()) else continue
     finishes = each_game.sure_finishes(each_game.outset(), 0)
+    exact = sharpened(found)
     for from in 0..found.distances.step_count {
       for to in 0..found.distances.step_count {
-        expect found.distances.between(from, to)
-          == finishes.map(times => times[to] - times[from]).max()
+        most = finishes.map(times => times[to] - times[from]).max() else panic("it's sure")
+        expect exact.between(from, to) == most
+        if most < 0 or from == 0 or to == 0 { expect found.distances.between(from, to) == most }
       }
     }
   }
@@ -48,5 +58,12 @@ test "a step that may not be long before an expected one holds off" {
 test "a distance is exact when it follows from both ways of meeting a hold-off" {
   source = sweep + "mine -20s.. after lock\nstep last\nlast ..9s after lock\nlast ..30s after sweep"
   found = guarantee_of(source) else panic("it's sure")
-  expect found.distances.between(3, 4) == 9
+  expect sharpened(found).between(3, 4) == 9
+}
+
+test "a wait may follow only from a hold-off" {
+  source =
+    sweep + "expect ack 2..30 after mine\nack -1.. after lock\nstep last\nlast 5.. after mine"
+  found = guarantee_of(source) else panic("it's sure")
+  expect found.distances.between(5, 2) == -2
 }

@@ -22,6 +22,28 @@ pub fn of(distances: Distances, lateness: Lateness) -> List<HoldOff> {
   found
 }
 
+// Adds the waits that the hold-offs imply. The deadlines that they imply would only crowd the
+// table.
+pub fn add_waits(edit distances: Distances, all: [HoldOff]) {
+  if all.is_empty() { return }
+  var exact = copy distances
+  sharpen(edit exact, all)
+  for from in 0..distances.step_count {
+    for bound in distances.news(waits_from(exact, from)) { distances.tighten(bound) }
+  }
+}
+
+fn waits_from(distances: Distances, from: Size) -> List<Bound> {
+  var found = List<Bound>()
+  for to in 0..distances.step_count {
+    if distances.between(from, to) is some(most) and most < 0 {
+      found.push(distances.bound(from, to))
+    }
+  }
+
+  found
+}
+
 // Makes the distances exact for the finishes that keep to the hold-offs.
 pub fn sharpen(edit distances: Distances, all: [HoldOff]) {
   loop {

@@ -92,7 +92,7 @@ fn Row.gap_lines(self, plan: Plan) -> List<List<Text>> {
     }
   }
 
-  for each in @hold_offs {
+  for each in @hold_offs.sorted_by(hold_off => hold_off.unless) {
     gap = "{each.least}s.. after {plan.steps[each.anchor]}"
     lines.push(["", "", gap, "(unless {plan.steps[each.unless]} is done)"])
   }

@@ -188,3 +188,14 @@ test "the printed table alone offers just the moves that keep the pass sure" (se
     }
   }
 }
+
+test "steps that hold off don't each get a gap to every step that follows the satellite" {
+  var source = sweep + "sweep 10s.. after start\n"
+  for index in 0..10 {
+    source.add("step r{index}\nr{index} -20s.. after lock\n")
+    source.add("step s{index}\ns{index} 1s..30s after lock\ns{index} ..70s after start\n")
+  }
+
+  output = printed_if_sure(source) else panic("it's sure")
+  expect output.lines()[0] == "p: 23 steps, 31 gaps kept"
+}
