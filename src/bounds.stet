@@ -19,6 +19,10 @@ pub fn Expectation.if_early(self) -> Bound { Bound { from: @anchor, to: @step, m
 
 pub fn Expectation.if_late(self) -> Bound { Bound { from: @step, to: @anchor, most: -@most } }
 
+pub spec fn are_among(expectations: [Expectation], step_count: Int) -> Bool {
+  every each in expectations { each.step < step_count and each.anchor < step_count }
+}
+
 pub spec fn meets(schedule: [Int], bound: Bound) -> Bool {
   bound.from < schedule.size
     and bound.to < schedule.size

@@ -134,10 +134,16 @@ pub fn Distances.implies(self, bound: Bound) -> Bool {
   @rows[bound.from][bound.to] is some(known) and known <= bound.most
 }
 
-// Returns the bounds that aren't implied yet. One that contradicts itself is first. Then come those
-// with the least slack, since adding one of them tends to imply the rest.
-pub fn Distances.news(self, bounds: [Bound]) -> List<Bound> {
-  bounds.filter(bound => not @implies(bound)).sorted_by(bound => {
+// Adds a derived bound to the list, unless it's implied.
+pub fn Distances.collect(self, edit news: List<Bound>, from: Size, to: Size, most: Int) {
+  bound = Bound { from, to, most, is_derived: true }
+  if not @implies(bound) { news.push(bound) }
+}
+
+// One that contradicts itself is first. Then come those with the least slack, since adding one of
+// them tends to imply the rest.
+pub fn Distances.tightest_first(self, news: [Bound]) -> List<Bound> {
+  news.sorted_by(bound => {
     (bound.from != bound.to, bound.most + @earliest(bound.from) - @earliest(bound.to))
   })
 }
@@ -165,11 +171,12 @@ fn unbounded(step_count: Size) -> Distances {
 // Adds the bound, unless it's implied.
 pub fn Distances.tighten(edit self, bound: Bound) {
   require not @contradicts(bound)
+  claim @step_count == old @step_count
 
   if not @implies(bound) { @add(bound) }
 }
 
-pub fn Distances.add(edit self, bound: Bound) {
+fn Distances.add(edit self, bound: Bound) {
   proved require bound.from < @step_count and bound.to < @step_count
   proved require is_within(0, joined(bound.most, @rows[bound.to][bound.from]))
   claim @step_count == old @step_count and @bounds == old @bounds + [bound]

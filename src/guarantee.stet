@@ -1,8 +1,8 @@
 // Works out whether a pass is sure, which the literature calls dynamic controllability. Morris and
 // Muscettola's rules add the bounds that I have to meet in case the satellite is early or late.
 // The pass is sure just if they run out without a contradiction.
-import ./bounds { Bound, Expectation }
-import ./distances { Distances }
+import ./bounds { Bound, Expectation, are_among }
+import ./distances { Distances, is_within }
 import ./doubt { Doubt, Leg }
 import ./hold_offs { HoldOff }
 import ./lateness { Lateness }
@@ -11,7 +11,37 @@ import ./lateness { Lateness }
 pub type Guarantee {
   pub readonly distances: Distances,
   pub readonly expectations: List<Expectation>,
+  pub readonly latenesses: List<Lateness>,
   pub readonly hold_offs: List<HoldOff>,
+}
+  // No rule has anything to add. safety.stet proves that this is enough.
+  claim every early in @expectations { allows_for_early(@distances, early) }
+  claim @latenesses.map(lateness => lateness.late) == @expectations
+  claim every lateness in @latenesses { allows_for_late(@distances, @expectations, lateness) }
+  claim every lateness in @latenesses {
+    every step in 0..@distances.step_count {
+      hold_offs.allow_for(@hold_offs, @distances, lateness, step)
+    }
+  }
+
+  claim every hold_off in @hold_offs {
+    any lateness in @latenesses { hold_off.comes_from(lateness) }
+  }
+
+pub spec fn allows_for_early(distances: Distances, early: Expectation) -> Bool {
+  max(early.step, early.anchor) < distances.step_count and every step in 0..distances.step_count {
+    if distances.between(early.step, step) is some(most) and most < 0 {
+      is_within(distances.between(early.anchor, step), early.least + most)
+    }
+  }
+}
+
+pub spec fn allows_for_late(distances: Distances, all: [Expectation], lateness: Lateness) -> Bool {
+  lateness.is_complete(distances, all) and every step in 0..distances.step_count {
+    if lateness.to_anchor[step] is some(most) {
+      is_within(distances.between(step, lateness.late.anchor), max(most, -lateness.late.least))
+    }
+  }
 }
 
 type Search {
@@ -19,63 +49,107 @@ type Search {
   expectations: List<Expectation>,
   reasons: Map<Size, List<Leg>> = Map(),
 }
+  claim are_among(@expectations, @distances.step_count)
 
 // Fails with a Doubt if the pass isn't sure.
 pub fn Guarantee.new(take distances: Distances, expectations: [Expectation]) -> Guarantee {
+  require every each in expectations { max(each.step, each.anchor) < distances.step_count }
+
   // Deadlines travel back in time, so beginning with the last step takes the fewest rounds.
   last_first = expectations.sorted_by(each => -distances.earliest(each.step))
   var search = Search { distances, expectations: last_first }
-  search.settle()
+  var latenesses = search.settle()
 
-  // Some waits only follow from the hold-offs. They rule out no more finishes, but have to be
-  // shown.
-  hold_offs.add_waits(edit search.distances, search.hold_offs())
-  search.settle()
-  Guarantee { hold_offs: search.hold_offs(), distances: take search.distances, expectations }
-}
-
-fn Search.settle(edit self) {
-  @allow_for_early_steps()
-  loop {
-    known = @distances.bounds.size
-    for late in copy @expectations { @allow_for_late_step(late) }
-    if @distances.bounds.size == known { return }
+  // Some waits only follow from the hold-offs. They rule out no finish, but have to be shown.
+  hold_offs.add_waits(edit search.distances, hold_offs.of(search.distances, latenesses))
+  latenesses = search.settle()
+  Guarantee {
+    hold_offs: hold_offs.of(search.distances, latenesses),
+    distances: take search.distances,
+    expectations: last_first,
+    latenesses,
   }
 }
 
-fn Search.hold_offs(self) -> List<HoldOff> {
-  @expectations.flat_map(
-    late => hold_offs.of(@distances, Lateness(@distances, @expectations, late))
-  )
+fn Search.settle(edit self) -> List<Lateness> {
+  claim @expectations == old @expectations
+  claim if succeeds {
+    every early in @expectations { allows_for_early(@distances, early) }
+  }
+
+  claim if succeeds { result.map(lateness => lateness.late) == @expectations }
+  claim if succeeds {
+    every lateness in result { allows_for_late(@distances, @expectations, lateness) }
+  }
+
+  all = copy @expectations
+  @allow_for_early_steps()
+  loop {
+    invariant @expectations == all and every early in all { allows_for_early(@distances, early) }
+
+    var settled = List<Lateness>()
+    for index, late in all {
+      invariant @expectations == all and every early in all { allows_for_early(@distances, early) }
+      invariant settled.size <= index
+      invariant if settled.size == index {
+        every done, lateness in settled {
+          lateness.late == all[done] and allows_for_late(@distances, all, lateness)
+        }
+      }
+
+      lateness = Lateness(@distances, all, late)
+      news = late_bounds(@distances, lateness)
+      if news.is_empty() {
+        settled.push(lateness)
+      } else {
+        @add_late_bounds(lateness, news)
+        @allow_for_early_steps()
+      }
+    }
+
+    if settled.size == all.size { return settled }
+  }
+}
+
+fn Search.allow_for_early_steps(edit self) {
+  claim @expectations == old @expectations
+  claim if succeeds {
+    every early in @expectations { allows_for_early(@distances, early) }
+  }
+
+  all = copy @expectations
+  loop {
+    var is_settled = true
+    for index, early in all {
+      invariant if is_settled {
+        every done in all[..index] { allows_for_early(@distances, done) }
+      }
+
+      news = early_bounds(@distances, all, early)
+      if news.is_empty() { continue }
+      @add_early_bounds(early, news)
+      is_settled = false
+    }
+
+    if is_settled { return }
+  }
 }
 
 // Whatever has to come before an expected step can't wait to see it, so it has to be in time for
 // the satellite's first chance.
-fn Search.allow_for_early_steps(edit self) {
-  loop {
-    known = @distances.bounds.size
-    for early in copy @expectations {
-      for bound in @distances.news(early_bounds(@distances, @expectations, early)) {
-        if @distances.implies(bound) { continue }
-        rest = @distances.bound(early.step, bound.to)
-        @add(bound, [:early(early), if rest.most < 0 { :path(rest) } else { :written_order(rest) }])
-      }
-    }
-
-    if @distances.bounds.size == known { return }
-  }
-}
-
 fn early_bounds(distances: Distances, all: [Expectation], early: Expectation) -> List<Bound> {
+  proved require are_among(all, distances.step_count), all.has(early)
+  claim if result.is_empty() { allows_for_early(distances, early) }
+
   var found = List<Bound>()
   for step in 0..distances.step_count {
     most = distances.between(early.step, step) else continue
     if most < 0 or is_due_before(distances, all, step, early) {
-      found.push(Bound { from: early.anchor, to: step, most: early.least + most, is_derived: true })
+      distances.collect(edit found, early.anchor, step, early.least + most)
     }
   }
 
-  found
+  distances.tightest_first(found)
 }
 
 // I could answer an expected step in its second, but not if the gaps put my step first.
@@ -85,25 +159,36 @@ fn is_due_before(distances: Distances, all: [Expectation], step: Size, early: Ex
 
 // Until an expected step comes, it may yet come at its latest. So each other step either allows
 // for that, or holds off until it has come, which is no sooner than its first chance.
-fn Search.allow_for_late_step(edit self, late: Expectation) {
-  known = @distances.bounds.size
-  lateness = Lateness(@distances, @expectations, late)
-  for bound in @distances.news(late_bounds(lateness)) {
-    if not @distances.implies(bound) { @add(bound, lateness.reason(@distances, bound.from)) }
+fn late_bounds(distances: Distances, lateness: Lateness) -> List<Bound> {
+  proved require lateness.fits(distances)
+  claim every step in 0..distances.step_count {
+    if result.is_empty() and lateness.to_anchor[step] is some(most) {
+      is_within(distances.between(step, lateness.late.anchor), max(most, -lateness.late.least))
+    }
   }
 
-  if @distances.bounds.size > known { @allow_for_early_steps() }
-}
-
-fn late_bounds(lateness: Lateness) -> List<Bound> {
   late = lateness.late
   var found = List<Bound>()
   for step, to_anchor in lateness.to_anchor {
     most = max(to_anchor else continue, -late.least)
-    found.push(Bound { from: step, to: late.anchor, most, is_derived: true })
+    distances.collect(edit found, step, late.anchor, most)
   }
 
-  found
+  distances.tightest_first(found)
+}
+
+fn Search.add_early_bounds(edit self, early: Expectation, news: [Bound]) {
+  for bound in news {
+    if @distances.implies(bound) { continue }
+    rest = @distances.bound(early.step, bound.to)
+    @add(bound, [:early(early), if rest.most < 0 { :path(rest) } else { :written_order(rest) }])
+  }
+}
+
+fn Search.add_late_bounds(edit self, lateness: Lateness, news: [Bound]) {
+  for bound in news {
+    if not @distances.implies(bound) { @add(bound, lateness.reason(@distances, bound.from)) }
+  }
 }
 
 fn Search.add(edit self, bound: Bound, take reason: List<Leg>) {
@@ -113,5 +198,5 @@ fn Search.add(edit self, bound: Bound, take reason: List<Leg>) {
   }
 
   @reasons[@distances.bounds.size] = reason
-  @distances.add(bound)
+  @distances.tighten(bound)
 }

@@ -1,6 +1,6 @@
 // Gaps that I only have to keep until the satellite has acted.
 import ./bounds { Bound }
-import ./distances { Distances }
+import ./distances { Distances, is_within }
 import ./lateness { Lateness }
 import ./links
 
@@ -8,40 +8,84 @@ import ./links
 // `unless`, whose anchor that is.
 pub data HoldOff { step: Size, least: Int, anchor: Size, unless: Size }
 
-// Returns those for one expected step that the links don't imply.
-pub fn of(distances: Distances, lateness: Lateness) -> List<HoldOff> {
-  (anchor, unless) = (lateness.late.anchor, lateness.late.step)
+// Returns those that the links don't imply.
+pub fn of(distances: Distances, latenesses: [Lateness]) -> List<HoldOff> {
+  proved require every lateness in latenesses { lateness.fits(distances) }
+  claim every lateness in latenesses {
+    every step in 0..distances.step_count { allow_for(result, distances, lateness, step) }
+  }
+
+  claim every hold_off in result {
+    any lateness in latenesses { hold_off.comes_from(lateness) }
+  }
+
   var found = List<HoldOff>()
-  for step, to_anchor in lateness.to_anchor {
-    most = to_anchor else continue
-    if step == unless or links.between(distances, step, unless)?.waits == true { continue }
-    if distances.implies(Bound { from: step, to: anchor, most }) { continue }
-    found.push(HoldOff { step, least: -most, anchor, unless })
-  }
-
-  found
-}
-
-// Adds the waits that the hold-offs imply. The deadlines that they imply would only crowd the
-// table.
-pub fn add_waits(edit distances: Distances, all: [HoldOff]) {
-  if all.is_empty() { return }
-  var exact = copy distances
-  sharpen(edit exact, all)
-  for from in 0..distances.step_count {
-    for bound in distances.news(waits_from(exact, from)) { distances.tighten(bound) }
-  }
-}
-
-fn waits_from(distances: Distances, from: Size) -> List<Bound> {
-  var found = List<Bound>()
-  for to in 0..distances.step_count {
-    if distances.between(from, to) is some(most) and most < 0 {
-      found.push(distances.bound(from, to))
+  for lateness in latenesses {
+    for step in 0..distances.step_count {
+      if of_step(distances, lateness, step) is some(hold_off) { found.push(hold_off) }
     }
   }
 
   found
+}
+
+pub spec fn allow_for(
+  all: [HoldOff],
+  distances: Distances,
+  lateness: Lateness,
+  step: Size,
+) -> Bool {
+  require lateness.fits(distances), step < distances.step_count
+
+  late = lateness.late
+  most = lateness.to_anchor[step] else return true
+  step == late.step
+    or links.waits_for(distances, step, late.step)
+    or is_within(distances.between(step, late.anchor), most)
+    or any each in all {
+      each.step == step
+        and each.least == -most
+        and each.anchor == late.anchor
+        and each.unless == late.step
+    }
+}
+
+pub spec fn HoldOff.comes_from(self, lateness: Lateness) -> Bool {
+  @anchor == lateness.late.anchor
+    and @unless == lateness.late.step
+    and @step < lateness.to_anchor.size
+    and lateness.to_anchor[@step] == -@least
+}
+
+fn of_step(distances: Distances, lateness: Lateness, step: Size) -> HoldOff? {
+  (anchor, unless) = (lateness.late.anchor, lateness.late.step)
+  most = try lateness.to_anchor[step]
+  if step == unless or links.between(distances, step, unless)?.waits == true { return none }
+  if distances.implies(Bound { from: step, to: anchor, most }) { return none }
+  HoldOff { step, least: -most, anchor, unless }
+}
+
+// Adds the waits that the hold-offs imply. Their deadlines would only crowd the table.
+pub fn add_waits(edit distances: Distances, all: [HoldOff]) {
+  claim distances.step_count == old distances.step_count
+
+  if all.is_empty() { return }
+  var exact = copy distances
+  sharpen(edit exact, all)
+  for from in 0..distances.step_count {
+    for bound in missing_waits(distances, exact, from) { distances.tighten(bound) }
+  }
+}
+
+fn missing_waits(distances: Distances, exact: Distances, from: Size) -> List<Bound> {
+  var found = List<Bound>()
+  for to in 0..distances.step_count {
+    if exact.between(from, to) is some(most) and most < 0 {
+      distances.collect(edit found, from, to, most)
+    }
+  }
+
+  distances.tightest_first(found)
 }
 
 // Makes the distances exact for the finishes that keep to the hold-offs.
@@ -49,23 +93,23 @@ pub fn sharpen(edit distances: Distances, all: [HoldOff]) {
   loop {
     known = distances.bounds.size
     for hold_off in all {
-      for bound in distances.news(hold_off.bounds(distances)) { distances.tighten(bound) }
+      for bound in hold_off.bounds(distances) { distances.tighten(bound) }
     }
 
     if distances.bounds.size == known { return }
   }
 }
 
-// Returns the bounds that follow whichever way it's met.
+// Returns the new bounds that follow whichever way it's met.
 fn HoldOff.bounds(self, distances: Distances) -> List<Bound> {
   var found = List<Bound>()
   for to in 0..distances.step_count {
     if_lapsed = distances.between(@unless, to) else continue
     if_kept = (distances.between(@anchor, to) else continue) - @least
-    found.push(Bound { from: @step, to, most: max(if_lapsed, if_kept), is_derived: true })
+    distances.collect(edit found, @step, to, max(if_lapsed, if_kept))
   }
 
-  found
+  distances.tightest_first(found)
 }
 
 // Leaves out each one that its step meets just by waiting for a step that holds off too.

@@ -1,6 +1,6 @@
 // What it means for every step if one expected step comes as late as it can.
-import ./bounds { Expectation }
-import ./distances { Distances }
+import ./bounds { Expectation, are_among }
+import ./distances { Distances, is_within, joined, shorter }
 import ./doubt { Leg }
 
 pub type Lateness {
@@ -11,6 +11,9 @@ pub type Lateness {
 
 // The distances have to allow for early steps already, or this may go around a cycle forever.
 pub fn Lateness.new(distances: Distances, all: [Expectation], late: Expectation) -> Lateness {
+  proved require are_among(all, distances.step_count), all.has(late)
+  claim result.late == late and result.is_complete(distances, all)
+
   var lateness = Lateness {
     late,
     to_anchor: List.filled<Int?>(distances.step_count, none),
@@ -21,8 +24,17 @@ pub fn Lateness.new(distances: Distances, all: [Expectation], late: Expectation)
 
   // If another expected step has to follow the anchor, it has to do so even if it's early.
   loop {
+    invariant lateness.late == late and lateness.is_spread(distances)
+    invariant is_within(lateness.to_anchor[late.step], -late.most)
+
     var is_settled = true
-    for early in all {
+    for index, early in all {
+      invariant lateness.late == late and lateness.is_spread(distances)
+      invariant is_within(lateness.to_anchor[late.step], -late.most)
+      invariant if is_settled {
+        every done in all[..index] { lateness.allows_for(done) }
+      }
+
       most = lateness.to_anchor[early.step] else continue
       if most >= 0 or early.step == late.step { continue }
       if lateness.to_anchor[early.anchor] is some(known) and known <= early.least + most {
@@ -37,8 +49,41 @@ pub fn Lateness.new(distances: Distances, all: [Expectation], late: Expectation)
   }
 }
 
+pub spec fn Lateness.is_complete(self, distances: Distances, all: [Expectation]) -> Bool {
+  are_among(all, distances.step_count)
+    and all.has(@late)
+    and @is_spread(distances)
+    and is_within(@to_anchor[@late.step], -@late.most)
+    and every early in all { @allows_for(early) }
+}
+
+pub spec fn Lateness.fits(self, distances: Distances) -> Bool {
+  @to_anchor.size == distances.step_count and max(@late.step, @late.anchor) < distances.step_count
+}
+
+spec fn Lateness.is_spread(self, distances: Distances) -> Bool {
+  @to_anchor.size == distances.step_count and every step in 0..distances.step_count {
+    every via in 0..distances.step_count {
+      is_within(@to_anchor[step], joined(distances.between(step, via), @to_anchor[via]))
+    }
+  }
+}
+
+spec fn Lateness.allows_for(self, early: Expectation) -> Bool {
+  require early.step < @to_anchor.size, early.anchor < @to_anchor.size
+
+  most = @to_anchor[early.step] else return true
+  most >= 0 or early.step == @late.step or is_within(@to_anchor[early.anchor], early.least + most)
+}
+
 // Takes in that the anchor is at most `most` seconds after `via`.
 fn Lateness.spread(edit self, distances: Distances, via: Size, most: Int, early: Expectation?) {
+  proved require @to_anchor.size == distances.step_count, via < distances.step_count
+  claim @late == old @late and @to_anchor.size == distances.step_count
+  claim every step in 0..distances.step_count {
+    @to_anchor[step] == shorter((old @to_anchor)[step], joined(distances.between(step, via), most))
+  }
+
   for step in 0..distances.step_count {
     total = (distances.between(step, via) else continue) + most
     if @to_anchor[step] is some(known) and known <= total { continue }

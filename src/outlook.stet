@@ -16,20 +16,18 @@ pub fn Outlook.new(take distances: Distances, expectations: [Expectation]) -> Ou
 
 // The progress has to have a valid finish.
 pub fn Outlook.advance(edit self, progress: Progress) {
-  for bound in @distances.news(bounds_of(progress)) { @distances.tighten(bound) }
+  for bound in new_bounds(@distances, progress) { @distances.tighten(bound) }
   @to_come = @to_come.filter_map(each => what_is_left(each, progress))
 }
 
-fn bounds_of(progress: Progress) -> List<Bound> {
-  var all = List<Bound>()
+fn new_bounds(distances: Distances, progress: Progress) -> List<Bound> {
+  var found = List<Bound>()
   for step, done_at in progress.times {
-    all.push(Bound { from: step, to: start, most: -progress.time_or_now(step), is_derived: true })
-    if done_at is some(most) {
-      all.push(Bound { from: start, to: step, most, is_derived: true })
-    }
+    distances.collect(edit found, step, start, -progress.time_or_now(step))
+    if done_at is some(time) { distances.collect(edit found, start, step, time) }
   }
 
-  all
+  distances.tightest_first(found)
 }
 
 // A log may list one second's steps in any order, so a step could still come in this one.
