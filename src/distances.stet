@@ -172,6 +172,8 @@ fn unbounded(step_count: Size) -> Distances {
 pub fn Distances.tighten(edit self, bound: Bound) {
   require not @contradicts(bound)
   claim @step_count == old @step_count
+  claim @bounds == old @bounds or @bounds == old @bounds + [bound]
+  claim if bound.is_derived { @order == old @order }
 
   if not @implies(bound) { @add(bound) }
 }
@@ -180,6 +182,7 @@ fn Distances.add(edit self, bound: Bound) {
   proved require bound.from < @step_count and bound.to < @step_count
   proved require is_within(0, joined(bound.most, @rows[bound.to][bound.from]))
   claim @step_count == old @step_count and @bounds == old @bounds + [bound]
+  claim if bound.is_derived { @order == old @order }
 
   spec before = @rows
   onward = copy @rows[bound.to]

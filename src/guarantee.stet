@@ -6,6 +6,7 @@ import ./distances { Distances, is_within }
 import ./doubt { Doubt, Leg }
 import ./hold_offs { HoldOff }
 import ./lateness { Lateness }
+import ./strategy { is_hopeless, is_needed, loses_nothing, wins }
 
 // The finishes that stay sure throughout are those that keep to the distances and the hold-offs.
 pub type Guarantee {
@@ -16,7 +17,9 @@ pub type Guarantee {
 }
   // No rule has anything to add. safety.stet proves that this is enough.
   claim every early in @expectations { allows_for_early(@distances, early) }
-  claim @latenesses.map(lateness => lateness.late) == @expectations
+  claim every late in @expectations {
+    any lateness in @latenesses { lateness.late == late }
+  }
   claim every lateness in @latenesses { allows_for_late(@distances, @expectations, lateness) }
   claim every lateness in @latenesses {
     every step in 0..@distances.step_count {
@@ -54,51 +57,93 @@ type Search {
 // Fails with a Doubt if the pass isn't sure.
 pub fn Guarantee.new(take distances: Distances, expectations: [Expectation]) -> Guarantee {
   require every each in expectations { max(each.step, each.anchor) < distances.step_count }
+  claim if fails { is_hopeless(old distances, expectations) }
+  claim if succeeds { loses_nothing(old distances, result.distances, expectations) }
+  claim if succeeds { result.expectations == expectations }
 
-  // Deadlines travel back in time, so beginning with the last step takes the fewest rounds.
-  last_first = expectations.sorted_by(each => -distances.earliest(each.step))
-  var search = Search { distances, expectations: last_first }
+  claim if succeeds {
+    every hold_off in result.hold_offs { hold_off.is_needed(old distances, expectations) }
+  }
+
+  var search = Search { distances, expectations }
   var latenesses = search.settle()
 
   // Some waits only follow from the hold-offs. They rule out no finish, but have to be shown.
-  hold_offs.add_waits(edit search.distances, hold_offs.of(search.distances, latenesses))
+  so_far = search.hold_offs(latenesses)
+  hold_offs.add_waits(edit search.distances, expectations, so_far)
   latenesses = search.settle()
   Guarantee {
-    hold_offs: hold_offs.of(search.distances, latenesses),
+    hold_offs: search.hold_offs(latenesses),
     distances: take search.distances,
-    expectations: last_first,
+    expectations,
     latenesses,
   }
 }
 
+fn Search.hold_offs(self, latenesses: [Lateness]) -> List<HoldOff> {
+  proved require every lateness in latenesses {
+    lateness.is_sound(@distances, @expectations) and @expectations.has(lateness.late)
+  }
+
+  claim every hold_off in result { hold_off.is_needed(@distances, @expectations) }
+
+  found = hold_offs.of(@distances, latenesses)
+  prove every hold_off in found {
+    every lateness in latenesses {
+      if hold_off.comes_from(lateness) { hold_off.is_needed(@distances, @expectations) }
+    }
+  } by {
+    hold_offs.is_needed_if_late(hold_off, lateness, @distances, @expectations)
+  }
+
+  found
+}
+
 fn Search.settle(edit self) -> List<Lateness> {
   claim @expectations == old @expectations
+  claim if fails { is_hopeless(old @distances, @expectations) }
+  claim if succeeds { loses_nothing(old @distances, @distances, @expectations) }
   claim if succeeds {
     every early in @expectations { allows_for_early(@distances, early) }
   }
 
-  claim if succeeds { result.map(lateness => lateness.late) == @expectations }
   claim if succeeds {
-    every lateness in result { allows_for_late(@distances, @expectations, lateness) }
+    every late in @expectations {
+      any each in result { each.late == late }
+    }
+  }
+
+  claim if succeeds {
+    every lateness in result {
+      allows_for_late(@distances, @expectations, lateness)
+        and lateness.is_sound(@distances, @expectations)
+    }
   }
 
   all = copy @expectations
   @allow_for_early_steps()
+
+  // Deadlines travel back in time, so beginning with the last step takes the fewest rounds.
+  last_first = all.sorted_by(each => -@distances.earliest(each.step))
   loop {
+    invariant loses_nothing(old @distances, @distances, all)
     invariant @expectations == all and every early in all { allows_for_early(@distances, early) }
 
     var settled = List<Lateness>()
-    for index, late in all {
+    for index, late in last_first {
       invariant @expectations == all and every early in all { allows_for_early(@distances, early) }
+      invariant loses_nothing(old @distances, @distances, all)
       invariant settled.size <= index
       invariant if settled.size == index {
         every done, lateness in settled {
-          lateness.late == all[done] and allows_for_late(@distances, all, lateness)
+          lateness.late == last_first[done]
+            and allows_for_late(@distances, all, lateness)
+            and lateness.is_sound(@distances, all)
         }
       }
 
       lateness = Lateness(@distances, all, late)
-      news = late_bounds(@distances, lateness)
+      news = late_bounds(@distances, all, lateness)
       if news.is_empty() {
         settled.push(lateness)
       } else {
@@ -113,14 +158,19 @@ fn Search.settle(edit self) -> List<Lateness> {
 
 fn Search.allow_for_early_steps(edit self) {
   claim @expectations == old @expectations
+  claim if fails { is_hopeless(old @distances, @expectations) }
+  claim if succeeds { loses_nothing(old @distances, @distances, @expectations) }
   claim if succeeds {
     every early in @expectations { allows_for_early(@distances, early) }
   }
 
   all = copy @expectations
   loop {
+    invariant loses_nothing(old @distances, @distances, all)
+
     var is_settled = true
     for index, early in all {
+      invariant loses_nothing(old @distances, @distances, all)
       invariant if is_settled {
         every done in all[..index] { allows_for_early(@distances, done) }
       }
@@ -140,11 +190,20 @@ fn Search.allow_for_early_steps(edit self) {
 fn early_bounds(distances: Distances, all: [Expectation], early: Expectation) -> List<Bound> {
   proved require are_among(all, distances.step_count), all.has(early)
   claim if result.is_empty() { allows_for_early(distances, early) }
+  claim every bound in result { is_needed(bound, distances, all) }
 
   var found = List<Bound>()
   for step in 0..distances.step_count {
+    invariant every bound in found { is_needed(bound, distances, all) }
+
     most = distances.between(early.step, step) else continue
     if most < 0 or is_due_before(distances, all, step, early) {
+      prove every plays: List<List<Int>> {
+        every play in plays {
+          if wins(plays, distances, all) { play[step] <= play[early.anchor] + early.least + most }
+        }
+      }
+
       distances.collect(edit found, early.anchor, step, early.least + most)
     }
   }
@@ -159,8 +218,9 @@ fn is_due_before(distances: Distances, all: [Expectation], step: Size, early: Ex
 
 // Until an expected step comes, it may yet come at its latest. So each other step either allows
 // for that, or holds off until it has come, which is no sooner than its first chance.
-fn late_bounds(distances: Distances, lateness: Lateness) -> List<Bound> {
-  proved require lateness.fits(distances)
+fn late_bounds(distances: Distances, all: [Expectation], lateness: Lateness) -> List<Bound> {
+  proved require lateness.is_sound(distances, all), all.has(lateness.late)
+  claim every bound in result { is_needed(bound, distances, all) }
   claim every step in 0..distances.step_count {
     if result.is_empty() and lateness.to_anchor[step] is some(most) {
       is_within(distances.between(step, lateness.late.anchor), max(most, -lateness.late.least))
@@ -178,7 +238,13 @@ fn late_bounds(distances: Distances, lateness: Lateness) -> List<Bound> {
 }
 
 fn Search.add_early_bounds(edit self, early: Expectation, news: [Bound]) {
+  proved require every bound in news { is_needed(bound, @distances, @expectations) }
+  claim if fails { is_hopeless(old @distances, @expectations) }
+  claim if succeeds { loses_nothing(old @distances, @distances, @expectations) }
+
   for bound in news {
+    invariant loses_nothing(old @distances, @distances, @expectations)
+
     if @distances.implies(bound) { continue }
     rest = @distances.bound(early.step, bound.to)
     @add(bound, [:early(early), if rest.most < 0 { :path(rest) } else { :written_order(rest) }])
@@ -186,12 +252,22 @@ fn Search.add_early_bounds(edit self, early: Expectation, news: [Bound]) {
 }
 
 fn Search.add_late_bounds(edit self, lateness: Lateness, news: [Bound]) {
+  proved require every bound in news { is_needed(bound, @distances, @expectations) }
+  claim if fails { is_hopeless(old @distances, @expectations) }
+  claim if succeeds { loses_nothing(old @distances, @distances, @expectations) }
+
   for bound in news {
+    invariant loses_nothing(old @distances, @distances, @expectations)
+
     if not @distances.implies(bound) { @add(bound, lateness.reason(@distances, bound.from)) }
   }
 }
 
 fn Search.add(edit self, bound: Bound, take reason: List<Leg>) {
+  proved require is_needed(bound, @distances, @expectations)
+  claim if fails { is_hopeless(old @distances, @expectations) }
+  claim if succeeds { loses_nothing(old @distances, @distances, @expectations) }
+
   if @distances.contradicts(bound) {
     reason.push(:path(@distances.bound(bound.to, bound.from)))
     fail Doubt { bounds: @distances.bounds, reasons: @reasons, legs: reason }

@@ -7,7 +7,7 @@ fn is_sure(source: Str) -> Bool { guarantee_of(source) is not none }
 
 fn sharpened(found: Guarantee) -> Distances {
   var exact = found.distances
-  hold_offs.sharpen(edit exact, found.hold_offs)
+  hold_offs.sharpen(edit exact, found.expectations, found.hold_offs)
   exact
 }
 

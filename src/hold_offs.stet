@@ -1,12 +1,36 @@
 // Gaps that I only have to keep until the satellite has acted.
-import ./bounds { Bound }
+import ./bounds { Bound, Expectation }
 import ./distances { Distances, is_within }
 import ./lateness { Lateness }
 import ./links
+import ./strategy { is_needed, loses_nothing, wins }
 
 // `step` is at least `least` seconds after `anchor`, or else no earlier than the expected step
 // `unless`, whose anchor that is.
 pub data HoldOff { step: Size, least: Int, anchor: Size, unless: Size }
+
+// Every strategy that wins keeps to it.
+pub spec fn HoldOff.is_needed(self, distances: Distances, expectations: [Expectation]) -> Bool {
+  max(@step, max(@anchor, @unless)) < distances.step_count and every plays: List<List<Int>> {
+    every play in plays {
+      if wins(plays, distances, expectations) {
+        play[@step] >= min(play[@unless], play[@anchor] + @least)
+      }
+    }
+  }
+}
+
+// Until the expected step comes, I can't tell this play from one in which it comes at its latest.
+pub proof fn is_needed_if_late(
+  hold_off: HoldOff,
+  lateness: Lateness,
+  distances: Distances,
+  expectations: [Expectation],
+) {
+  require lateness.is_sound(distances, expectations), expectations.has(lateness.late)
+  require hold_off.comes_from(lateness)
+  claim hold_off.is_needed(distances, expectations)
+}
 
 // Returns those that the links don't imply.
 pub fn of(distances: Distances, latenesses: [Lateness]) -> List<HoldOff> {
@@ -66,18 +90,28 @@ fn of_step(distances: Distances, lateness: Lateness, step: Size) -> HoldOff? {
 }
 
 // Adds the waits that the hold-offs imply. Their deadlines would only crowd the table.
-pub fn add_waits(edit distances: Distances, all: [HoldOff]) {
-  claim distances.step_count == old distances.step_count
+pub fn add_waits(edit distances: Distances, expectations: [Expectation], all: [HoldOff]) {
+  proved require every each in all { each.is_needed(distances, expectations) }
+  claim loses_nothing(old distances, distances, expectations)
 
   if all.is_empty() { return }
   var exact = copy distances
-  sharpen(edit exact, all)
+  sharpen(edit exact, expectations, all)
   for from in 0..distances.step_count {
-    for bound in missing_waits(distances, exact, from) { distances.tighten(bound) }
+    invariant loses_nothing(old distances, distances, expectations)
+
+    tighten_all(edit distances, expectations, missing_waits(distances, exact, from))
   }
 }
 
 fn missing_waits(distances: Distances, exact: Distances, from: Size) -> List<Bound> {
+  claim every bound in result {
+    bound.is_derived
+      and bound.from == from
+      and bound.to < distances.step_count
+      and exact.implies(bound)
+  }
+
   var found = List<Bound>()
   for to in 0..distances.step_count {
     if exact.between(from, to) is some(most) and most < 0 {
@@ -89,19 +123,40 @@ fn missing_waits(distances: Distances, exact: Distances, from: Size) -> List<Bou
 }
 
 // Makes the distances exact for the finishes that keep to the hold-offs.
-pub fn sharpen(edit distances: Distances, all: [HoldOff]) {
+pub fn sharpen(edit distances: Distances, expectations: [Expectation], all: [HoldOff]) {
+  proved require every each in all { each.is_needed(distances, expectations) }
+  claim loses_nothing(old distances, distances, expectations)
+
   loop {
+    invariant loses_nothing(old distances, distances, expectations)
+
     known = distances.bounds.size
     for hold_off in all {
-      for bound in hold_off.bounds(distances) { distances.tighten(bound) }
+      invariant loses_nothing(old distances, distances, expectations)
+
+      tighten_all(edit distances, expectations, hold_off.bounds(distances, expectations))
     }
 
     if distances.bounds.size == known { return }
   }
 }
 
+fn tighten_all(edit distances: Distances, expectations: [Expectation], news: [Bound]) {
+  proved require every bound in news { is_needed(bound, distances, expectations) }
+  claim loses_nothing(old distances, distances, expectations)
+
+  for bound in news {
+    invariant loses_nothing(old distances, distances, expectations)
+
+    distances.tighten(bound)
+  }
+}
+
 // Returns the new bounds that follow whichever way it's met.
-fn HoldOff.bounds(self, distances: Distances) -> List<Bound> {
+fn HoldOff.bounds(self, distances: Distances, expectations: [Expectation]) -> List<Bound> {
+  proved require @is_needed(distances, expectations)
+  claim every bound in result { is_needed(bound, distances, expectations) }
+
   var found = List<Bound>()
   for to in 0..distances.step_count {
     if_lapsed = distances.between(@unless, to) else continue

@@ -2,6 +2,7 @@
 import ./bounds { Expectation, are_among }
 import ./distances { Distances, is_within, joined, shorter }
 import ./doubt { Leg }
+import ./strategy { took, wins }
 
 pub type Lateness {
   pub readonly late: Expectation,
@@ -13,6 +14,7 @@ pub type Lateness {
 pub fn Lateness.new(distances: Distances, all: [Expectation], late: Expectation) -> Lateness {
   proved require are_among(all, distances.step_count), all.has(late)
   claim result.late == late and result.is_complete(distances, all)
+  claim result.is_sound(distances, all)
 
   var lateness = Lateness {
     late,
@@ -24,11 +26,13 @@ pub fn Lateness.new(distances: Distances, all: [Expectation], late: Expectation)
 
   // If another expected step has to follow the anchor, it has to do so even if it's early.
   loop {
+    invariant lateness.is_sound(distances, all)
     invariant lateness.late == late and lateness.is_spread(distances)
     invariant is_within(lateness.to_anchor[late.step], -late.most)
 
     var is_settled = true
     for index, early in all {
+      invariant lateness.is_sound(distances, all)
       invariant lateness.late == late and lateness.is_spread(distances)
       invariant is_within(lateness.to_anchor[late.step], -late.most)
       invariant if is_settled {
@@ -55,6 +59,19 @@ pub spec fn Lateness.is_complete(self, distances: Distances, all: [Expectation])
     and @is_spread(distances)
     and is_within(@to_anchor[@late.step], -@late.most)
     and every early in all { @allows_for(early) }
+}
+
+// Every strategy that wins keeps to it, whenever the step does come at its latest.
+pub spec fn Lateness.is_sound(self, distances: Distances, all: [Expectation]) -> Bool {
+  @fits(distances) and every plays: List<List<Int>> {
+    every play in plays {
+      if wins(plays, distances, all) and took(play, @late) == @late.most {
+        every step in 0..distances.step_count {
+          is_within(play[@late.anchor] - play[step], @to_anchor[step])
+        }
+      }
+    }
+  }
 }
 
 pub spec fn Lateness.fits(self, distances: Distances) -> Bool {

@@ -17,6 +17,7 @@ pub type Plan {
 }
   claim @origins.size == @bounds.size
   claim every bound in @bounds { bound.from < @steps.size and bound.to < @steps.size }
+  claim every bound in @bounds { not bound.is_derived }
 
   // Each name has one number, and each number has one name.
   claim every name, step in @numbers { step < @steps.size and @steps[step] == name }
@@ -188,7 +189,7 @@ fn Plan.resolve(self, name: Str, prefix: Str, location: Location) -> Size {
 }
 
 fn Plan.add_bound(edit self, bound: Bound, origin: Line) {
-  proved require bound.from < @steps.size, bound.to < @steps.size
+  proved require bound.from < @steps.size, bound.to < @steps.size, not bound.is_derived
   claim @steps == old @steps
   claim @limits()
     == (old self).limits()
