@@ -184,3 +184,37 @@ test "one second is enough for a doubt, among the largest gaps" {
   rows = read_cycle(doubt_report(source + "lock ..8 after t4") else panic("it isn't sure"))
   expect rows.last()?.total == 1
 }
+
+// Each level's two expected steps both lead through all of the level before.
+fn doubling_doubt(levels: Int) -> Text {
+  var source = "procedure p\nstep a0\nstep y0\ny0 ..2 after a0\n"
+  source.add("expect last 1..4 after a{levels}\nlast ..1 after y{levels}\n")
+  for level in 1..=levels {
+    source.add("""
+      step y{level}
+      step x{level}
+      x{level} 12.. before y{level - 1}
+      b{level} ..2 after x{level}
+      expect d{level} 1..2 after b{level}
+      step a{level}
+      y{level} 10.. before y{level - 1}
+      a{level - 1} ..7 after d{level}
+      a{level - 1} ..9 after c{level}
+      step b{level}
+      expect c{level} 1..2 after a{level}
+
+      """)
+  }
+
+  source
+}
+
+test "a cycle doesn't double with each level of reasons" {
+  source = doubling_doubt(12)
+  rows = read_cycle(doubt_report(source) else panic("it isn't sure"))
+  expect rows.size < 1000
+
+  named =
+    source.lines().filter(line => not line.contains("..") or rows.any(row => row.fact.says == line))
+  expect doubt_report(named.join("\n")) is not none
+}

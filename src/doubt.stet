@@ -22,8 +22,8 @@ pub data Move { bound: Bound, cause: Cause }
 pub fn Doubt.cycle(self) -> List<Move> {
   claim is_contradiction(result.map(move => move.bound))
 
-  var moves = List<Move>()
-  @expand(@legs, @bounds.size, edit moves)
+  var shown = Map<Size, List<Move>>()
+  var moves = @expand(@legs, @bounds.size, edit shown)
   moves.reverse()
   first = moves.find_min_by(move => move.bound.to) else panic("a cycle has a step")
   cycle = moves[first..] + moves[..first]
@@ -35,22 +35,46 @@ pub fn Doubt.cycle(self) -> List<Move> {
 }
 
 // Only the first `known` bounds were there when the legs were found.
-fn Doubt.expand(self, legs: [Leg], known: Size, edit moves: List<Move>) {
+fn Doubt.expand(self, legs: [Leg], known: Size, edit shown: Map<Size, List<Move>>) -> List<Move> {
+  var moves = List<Move>()
   for leg in legs {
     match leg {
       :path(goal) | :written_order(goal) => {
         for position in find_path(@bounds[..known], goal, leg is :written_order(_)) {
-          if @reasons.get(position) is some(reason) {
-            @expand(reason, position, edit moves)
-          } else {
-            moves.push(Move { bound: @bounds[position], cause: :written(position) })
-          }
+          moves.append(@expand_bound(position, edit shown))
         }
       }
       :early(each) => moves.push(Move { bound: each.if_early(), cause: :worst_case(each.step) })
       :late(each) => moves.push(Move { bound: each.if_late(), cause: :worst_case(each.step) })
     }
   }
+
+  moves
+}
+
+// A derived bound is only shown in full once, or each level of reasons could double the cycle.
+fn Doubt.expand_bound(self, position: Size, edit shown: Map<Size, List<Move>>) -> List<Move> {
+  if shown.get(position) is some(brief) { return brief }
+  bound = @bounds[position]
+  reason = @reasons.get(position) else return [Move { bound, cause: :written(position) }]
+  moves = @expand(reason, position, edit shown)
+  shown[position] = without_loops(moves, bound.most)
+  moves
+}
+
+// Keeps a loop only if the moves would add up to more than `most` without it.
+fn without_loops(moves: [Move], most: Int) -> List<Move> {
+  var kept = List<Move>(), total = moves.sum(move => move.bound.most)
+  for move in moves {
+    kept.push(move)
+    first = kept.find_last_where(earlier => earlier.bound.from == move.bound.to) else continue
+    rest = total - kept[first..].sum(each => each.bound.most)
+    if rest > most { continue }
+    kept.truncate(first)
+    total = rest
+  }
+
+  kept
 }
 
 // Returns the positions of bounds in a row that imply the goal. This is Bellman-Ford, but a derived
