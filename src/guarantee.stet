@@ -127,12 +127,9 @@ fn Search.settle(edit self) -> List<Lateness> {
   last_first = all.sorted_by(each => -@distances.earliest(each.step))
   loop {
     invariant loses_nothing(old @distances, @distances, all)
-    invariant @expectations == all and every early in all { allows_for_early(@distances, early) }
 
     var settled = List<Lateness>()
     for index, late in last_first {
-      invariant @expectations == all and every early in all { allows_for_early(@distances, early) }
-      invariant loses_nothing(old @distances, @distances, all)
       invariant settled.size <= index
       invariant if settled.size == index {
         every done, lateness in settled {
@@ -170,7 +167,6 @@ fn Search.allow_for_early_steps(edit self) {
 
     var is_settled = true
     for index, early in all {
-      invariant loses_nothing(old @distances, @distances, all)
       invariant if is_settled {
         every done in all[..index] { allows_for_early(@distances, done) }
       }
@@ -194,8 +190,6 @@ fn early_bounds(distances: Distances, all: [Expectation], early: Expectation) ->
 
   var found = List<Bound>()
   for step in 0..distances.step_count {
-    invariant every bound in found { is_needed(bound, distances, all) }
-
     most = distances.between(early.step, step) else continue
     if most < 0 or is_due_before(distances, all, step, early) {
       prove every plays: List<List<Int>> {

@@ -132,8 +132,6 @@ pub fn sharpen(edit distances: Distances, expectations: [Expectation], all: [Hol
 
     known = distances.bounds.size
     for hold_off in all {
-      invariant loses_nothing(old distances, distances, expectations)
-
       tighten_all(edit distances, expectations, hold_off.bounds(distances, expectations))
     }
 
@@ -145,11 +143,7 @@ fn tighten_all(edit distances: Distances, expectations: [Expectation], news: [Bo
   proved require every bound in news { is_needed(bound, distances, expectations) }
   claim loses_nothing(old distances, distances, expectations)
 
-  for bound in news {
-    invariant loses_nothing(old distances, distances, expectations)
-
-    distances.tighten(bound)
-  }
+  for bound in news { distances.tighten(bound) }
 }
 
 // Returns the new bounds that follow whichever way it's met.

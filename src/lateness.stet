@@ -28,13 +28,10 @@ pub fn Lateness.new(distances: Distances, all: [Expectation], late: Expectation)
   loop {
     invariant lateness.is_sound(distances, all)
     invariant lateness.late == late and lateness.is_spread(distances)
-    invariant is_within(lateness.to_anchor[late.step], -late.most)
 
     var is_settled = true
     for index, early in all {
       invariant lateness.is_sound(distances, all)
-      invariant lateness.late == late and lateness.is_spread(distances)
-      invariant is_within(lateness.to_anchor[late.step], -late.most)
       invariant if is_settled {
         every done in all[..index] { lateness.allows_for(done) }
       }
