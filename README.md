@@ -8,10 +8,12 @@ replays actual step times against it, narrowing the remaining windows as it goes
     tmp/timeline compile examples/pass.proc examples/library.proc
     tmp/timeline replay examples/pass.proc examples/library.proc --log examples/pass.log
     tmp/timeline compile examples/rushed.proc examples/library.proc
+    tmp/timeline compile examples/lock.proc
 
 Both commands take the first procedure in the files, or the one that `--procedure NAME` names. They
 exit with 1 if the timing is contradictory or the log breaks it, with 2 for input that can't be
-read or understood, and with 3 if output was lost.
+read or understood, and with 3 if output was lost. `compile` also exits with 1 if the pass can't be
+guaranteed.
 
 ## Procedures
 
@@ -89,10 +91,52 @@ On standard input, a line that can't be understood gets a complaint on standard 
 otherwise acts as a blank one. The replay goes on, and exits with 2 even if it then finishes or meets
 a violation. A file that's given by `--log` stops at its first mistake.
 
+## Expected steps
+
+`expect lock 2s..45s after sweep` is `step lock` and that gap in one line, but the satellite picks
+the time. The anchor is any step that a gap could name, or `start`. The range needs both ends, the
+first at least 1s, and can't be `before`.
+
+A pass is *sure* while you have a way to meet every constraint, whatever the satellite picks, knowing
+only what has happened. You learn of an expected step in its second, and may answer in that second.
+The satellite doesn't wait, so a step of yours that the gaps put before an expected one is due by the
+first second in which that one could still come. Windows, waits and deadlines go by the finishes that
+stay sure throughout, so examples/lock.proc has to sweep by 24s, though its own gap allows 40s:
+
+    lock: 4 steps, 4 gaps kept
+
+    step    window    gaps
+    sweep   10s..24s
+    lock    12s..69s  2s..45s after sweep  (expected)
+    record  12s..74s  -20s..5s after lock
+                      25s.. after sweep    (unless lock is done)
+    send    13s..70s  1s..30s after lock   (waits)
+
+An expected step's own gap is always shown. With an `unless` gap, record waits for sweep, and the gap
+lapses once lock is done. Such a table may keep a needless gap.
+
+If a pass could be carried out but isn't sure, `compile` says that it `can't be guaranteed`, and
+prints a cycle whose lines are enough to cause the trouble. Lines may recur, and a row may take an
+`expect` at its worst: `lock may be 45s after sweep`, or `sweep may be only 2s before lock`.
+
+Replay runs such a pass anyway. It accepts, holds and refuses lines as if each `expect` were a plain
+step and gap, and only the screens change:
+- An expected step says `expected` in place of `ready`.
+- While the pass is sure, they show the sure windows. A step that says `ready from 35s` can be next
+  from then on, and its window's earlier times depend on what the satellite does first.
+- While it isn't, they show the plain windows, waits and deadline, and end with `at risk: finishing
+  depends on the satellite`. Each is judged afresh, so an early lock can make a pass sure again.
+
+With 200 steps, 50 of them expected, compiling or answering a line took from 0.01 to 0.2 seconds.
+The cost grows with about the cube of the size: 2,000 steps with 500 or more expected took up to
+740 MB, 9 seconds to compile and 5 for a line. Lines cost nothing extra once the last expected step
+is done, and nor does a procedure that has none.
+
 ## What's proved, and what isn't
 
 The proofs begin at the parsed lines, and stop at the table and windows in memory. They're about
-calls that return, so they don't rule out a crash. These are proved:
+calls that return, so they don't rule out a crash. Taking each `expect` as a plain step and gap,
+these are proved:
 - A procedure is compiled from exactly the limits that its lines give, with all of each inclusion's
   on that copy's steps. Each limit is kept with the line that gives it.
 - An enabled step is accepted at any time in its window that passes no deadline. After any accepted
@@ -109,6 +153,14 @@ calls that return, so they don't rule out a crash. These are proved:
   first of the remaining windows closes.
 - Timing is only called contradictory if no schedule meets it.
 - A log line that's refused as a mistake leaves the pass as it was, with its clock and held steps.
+
+Given the limits and the satellite's ranges, these are proved of the sure gaps, before they're reduced
+to a table or a screen:
+- If you keep to them, no time that the satellite picks in its ranges breaks one, and a finished pass
+  meets every limit. A step that's due can be done, or waits for another that's due. An expected step
+  is never due before its range is up.
+- A pass is only judged not to be sure if no strategy is sure, and no finish of a sure strategy
+  breaks a gap or lies outside a window.
 
 These are checked on every call, which crashes if one is false:
 - A reported cycle closes, and its seconds add up to a conflict.
@@ -130,6 +182,18 @@ compiler:
 - Going on after a mistake on standard input. Each kind gets a complaint, the output is that of a
   blank line, and the exit code is 2. This compares the program with itself, and not with a model.
 - The limits on size, at each limit and one past it. A script tries procedures that are far past.
+
+For expected steps, these are only tested, on up to 5 steps and 8 seconds, against a model that plays
+every move of both sides:
+- The printed table, with its `unless` gaps, offers just the moves that keep the pass sure.
+- A step waits just when the sure finishes or the written order call for it, and each end of a window
+  is part of a sure finish.
+- Each row of a `can't be guaranteed` cycle says what its line does, and those lines alone aren't sure.
+- Judging a pass that's under way, held steps included, and all that its screens say.
+
+That replay treats lines as it would plain steps' is tested by comparing the program with itself.
+Taking the satellite's ranges from `expect` lines, and how compact their table is, are tested on
+examples.
 
 The wording of mistakes and violations, line endings and the command line are tested on examples.
 
