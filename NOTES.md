@@ -1,10 +1,14 @@
 # Notes
 
 ## Open questions
-- Can an expected step still come in the second of the latest log line? I assume so, since a log may
-  list one second's steps in any order. So a pass is at risk if that would break a constraint.
-- If a step of mine misses the first second of an expected step that it's written before, and that
-  one hasn't come, is the pass still sure? I assume that it can be, with my step due at once.
+- Which day is a logged clock time on? The ticket doesn't say, and a pass may cross midnight. I take
+  the day that puts it in its step's window, or else nearest to the latest line, and the later day in
+  a tie. A window that has no end, or lasts a day or more, counts for its first 12 hours. So
+  `00:00:04` is 34s after a start at `23:59:30`, and `23:59:50` is before a start at `00:00:10`.
+- How should a window that's a day or more away be shown? A bare clock time would offer a time that
+  breaks rules 1 and 3. So a window's end, `ready from` or next deadline that's 24 hours or more after
+  its screen's heading, or after `start` in a table, says how many midnights away it is, as in
+  `14:02:30+1d`. No other time does, and a log can't.
 
 ## Rules that must always hold
 1. If I do an enabled step inside its window, without passing another step's deadline, I can still
@@ -27,6 +31,8 @@
     cycle close and total more than zero, and their lines are enough to cause the trouble.
 11. Replay accepts, holds and refuses lines as if each `expect` were a plain step and gap.
 12. A procedure with no expected step pays nothing for them, in its table, its replay or its speed.
+13. Without `--start`, every answer is in seconds, and a clock time in a log is a mistake.
+14. A log in seconds is accepted, held or refused at the same lines with `--start` as without it.
 
 ## Other rules
 - Lines end with LF or CR LF. A carriage return in the middle of a line is a mistake.
@@ -43,10 +49,16 @@
   that second. It's a violation if none does, or if the log then ends or moves to another second.
 - A held step counts as logged: later windows allow for its time, and nothing asks for it again. A
   line that releases held steps gets a heading for each, and then one set of windows.
+- An expected step can still come in the second of the latest log line, so a pass is at risk if that
+  would break a constraint.
+- If a step of mine misses the first second of an expected step that it's written before, and that
+  one hasn't come, my step is due at once, and the pass can still be sure.
 - Each `unless` line in a table counts as a gap kept.
 - A replay's rows keep one order, whether or not the pass is sure: the one that they'd have if each
   `expect` were a plain step and gap.
 - A step that can't be next until after the next deadline is shown as waiting for the step that's
   due, even if an early satellite could free it sooner.
 - A log may stop before the pass is finished, which exits with 0. It doesn't list `start`.
+- With `--start`, a logged time is shown as a clock time, however it was written. One that's after the
+  start but before the latest line is a violation, as it is in seconds.
 - Contradictions and violations go to standard output, and mistakes in the input to standard error.
