@@ -6,6 +6,7 @@ import ./bounds { meets_all }
 import ./conflict_report
 import ./distances
 import ./guarantee { Guarantee }
+import ./notation { Notation, not_a_clock_time, parse_clock }
 import ./plan { Plan }
 import ./replay { Replay, Violation }
 import ./source { Location, Mistake }
@@ -23,6 +24,7 @@ type Command =
 
 data CompileOptions {
   procedure: Text?,  // the procedure to compile, if it isn't the first one
+  start: Text?,      // the clock time of `start`, to show times by the station clock
 }
 
 data ReplayOptions {
@@ -33,7 +35,11 @@ data ReplayOptions {
 type Files = List<cli.File> where it.size > 0
 
 Options is cli.Cli { command as "COMMAND" }
-CompileOptions is cli.Cli { procedure as "-p --procedure NAME" }
+
+CompileOptions is cli.Cli {
+  procedure as "-p --procedure NAME", start as "--start HH:MM:SS"
+}
+
 ReplayOptions is cli.Cli { procedure as "-p --procedure NAME", log as "-l --log FILE" }
 
 table Exit    | code: u8 {
@@ -44,6 +50,7 @@ table Exit    | code: u8 {
 }
 
 type ChoiceError = no_procedures | unknown(Text)
+type InvalidStart { text: Text }
 type OutputError { cause: io.Error }
 
 fn main() -> u8 {
@@ -53,6 +60,7 @@ fn main() -> u8 {
       Mistake(mistake) => report_mistake(mistake)
       ChoiceError(:no_procedures) => complain(:bad_input, "the files hold no procedure")
       ChoiceError(:unknown(name)) => complain(:bad_input, "there's no procedure named `{name}`")
+      InvalidStart(start) => complain(:bad_input, "--start: {not_a_clock_time(start.text)}")
       io.Error(cause) => complain(:bad_input, "{cause}")
       OutputError(lost) => complain(:lost_output, "the output is incomplete: {lost.cause}")
     }
@@ -64,10 +72,11 @@ fn main() -> u8 {
 fn run(command: Command) -> Exit {
   match command {
     :compile(files, options) => {
+      notation = notation_from(options.start)
       plan = load(files, options.procedure)
-      if not plan.expectations.is_empty() { return print_sure_table(plan) }
+      if not plan.expectations.is_empty() { return print_sure_table(plan, notation) }
       table = compile(plan) else return report_conflict(plan)
-      print(table_report.text(plan, table))
+      print(table_report.text(plan, table, notation: notation))
       :success
     }
     :replay(files, options) => {
@@ -76,6 +85,11 @@ fn run(command: Command) -> Exit {
       follow_log(Replay(plan, table), options.log)
     }
   }
+}
+
+fn notation_from(start: Text?) -> Notation {
+  text = start else return Notation {}
+  Notation { start: parse_clock(text) else fail InvalidStart { text } }
 }
 
 fn load(files: [cli.File], procedure: Text?) -> Plan {
@@ -101,7 +115,7 @@ fn compile(plan: Plan) -> Table? {
   Table(try distances.derive(plan.steps.size, plan.bounds))
 }
 
-fn print_sure_table(plan: Plan) -> Exit {
+fn print_sure_table(plan: Plan, notation: Notation) -> Exit {
   valid = distances.derive(plan.steps.size, plan.bounds) else return report_conflict(plan)
   found = Guarantee(valid, plan.expectations) catch doubt {
     print(conflict_report.doubt_text(plan, doubt))
@@ -109,7 +123,7 @@ fn print_sure_table(plan: Plan) -> Exit {
   }
 
   sure = SureTable(found)
-  print(table_report.text(plan, sure.table, sure.hold_offs))
+  print(table_report.text(plan, sure.table, sure.hold_offs, notation))
   :success
 }
 

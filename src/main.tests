@@ -722,3 +722,105 @@ test "replay runs a procedure that can't be guaranteed" with scenarios {
       == CommandResult { stdout }
   })
 }
+
+test "with --start, a table's windows are clock times" with scenarios {
+  source = """
+    procedure contact
+      step rise
+      include dump as science
+      step set
+      step report
+      rise 30s..40s after start
+      science.begin 5s..45s after rise
+      science.stop ..4m after rise
+      set 5m after start
+      report 10s.. after set
+    procedure dump
+      step begin
+      step stop
+      stop 3m.. after begin
+    """
+
+  stdout = """
+    contact: 5 steps, 3 gaps kept
+
+    step           window              gaps
+    rise           09:59:15..09:59:25
+    science.begin  09:59:20..10:00:10  5s..45s after rise          (waits)
+    science.stop   10:02:20..10:03:25  ..240s after rise
+                                       180s.. after science.begin  (waits)
+    set            10:03:45
+    report         10:03:55..
+
+    """
+
+  with_tool(() => {
+    write_file("p.proc", source)
+    expect run_command("compile p.proc --start 09:58:45") == CommandResult { stdout }
+  })
+}
+
+const rise_and_lock = """
+  procedure p
+    expect rise 10s..20s after start
+    expect lock 2s..45s after rise
+    step record
+    record 5s.. after rise
+    record -20s..5s after lock
+  """
+
+test "with --start, gaps stay in seconds, even those after start" with scenarios {
+  stdout = """
+    p: 3 steps, 5 gaps kept
+
+    step    window              gaps
+    rise    14:02:10..14:02:20  10s..20s after start  (expected)
+    lock    14:02:12..14:03:05  2s..45s after rise    (expected)
+    record  14:02:15..14:03:10  5s.. after rise       (waits)
+                                -20s..5s after lock
+                                25s.. after rise      (unless lock is done)
+
+    """
+
+  with_tool(() => {
+    write_file("p.proc", rise_and_lock)
+    expect run_command("compile p.proc --start 14:02:00") == CommandResult { stdout }
+  })
+}
+
+test "with --start, a cycle doesn't change" with scenarios {
+  source = """
+    procedure p
+      step rise
+      step send
+      rise 30s..40s after start
+      send 5s..20s after rise
+      send ..32s after start
+    """
+
+  stdout = """
+    p can't be carried out. These constraints form a cycle:
+
+    line      says                       so                                adds  total
+    p.proc:4  rise 30s..40s after start  rise is at least 30s after start  +30s   +30s
+    p.proc:5  send 5s..20s after rise    send is at least 5s after rise     +5s   +35s
+    p.proc:6  send ..32s after start     start is at most 32s before send  -32s    +3s
+
+    Together they put start at least 3s after itself.
+
+    """
+
+  with_tool(() => {
+    write_file("p.proc", source)
+    expect run_command("compile p.proc --start 14:02:00") == CommandResult { exit_code: 1, stdout }
+  })
+}
+
+test "a start that isn't a clock time is quoted, and exits with 2" with scenarios {
+  start = each("24:00:00", "4:02:00", "14:02", "30s", "-1")
+  with_tool(() => {
+    expect run_command("compile pass library --start {start}") == bad_input(
+      "--start: `{start}` isn't a clock time such as 14:02:30, from 00:00:00 to 23:59:59"
+    )
+  })
+}

@@ -8,13 +8,11 @@ pub fn Range.mirrored(self) -> Range {
   Range { earliest: @latest.map(end => -end), latest: @earliest.map(end => -end) }
 }
 
-pub fn Range.text(self) -> Text {
-  if @earliest is some(only) and @latest == only { return "{only}s" }
-  "{end_text(@earliest)}..{end_text(@latest)}"
-}
+pub fn Range.text(self) -> Text { @text_with(end => "{end}s") }
 
-fn end_text(end: Int?) -> Text {
-  if end is some(seconds) { "{seconds}s" } else { "" }
+pub fn Range.text_with(self, end_text: fn(Int) -> Text) -> Text {
+  if @earliest is some(only) and @latest == only { return end_text(only) }
+  "{@earliest.map(end_text) else ""}..{@latest.map(end_text) else ""}"
 }
 
 // Reads 90, 90s, 2m or 1m30s. Returns none for anything else, or if it's more than `limit`.

@@ -3,6 +3,7 @@ import unicode
 import ./bounds { Expectation, start }
 import ./hold_offs { HoldOff }
 import ./links
+import ./notation { Notation }
 import ./plan { Plan }
 import ./seconds { Range }
 import ./table { Table }
@@ -15,7 +16,12 @@ data Row {
   hold_offs: List<HoldOff> = [],
 }
 
-pub fn text(plan: Plan, table: Table, hold_offs: [HoldOff] = []) -> Text {
+pub fn text(
+  plan: Plan,
+  table: Table,
+  hold_offs: [HoldOff] = [],
+  notation: Notation = Notation {},
+) -> Text {
   order = step_order(table)
   rows = rows_of(table, order, plan.expectations, hold_offs)
   var lines: List<List<Text>> = [["step", "window", "gaps"]], gap_count = 0
@@ -25,7 +31,7 @@ pub fn text(plan: Plan, table: Table, hold_offs: [HoldOff] = []) -> Text {
     gap_count += own_lines.size
     if own_lines.is_empty() { own_lines.push(["", ""]) }
     own_lines[0][0] = plan.steps[step]
-    own_lines[0][1] = rows[step].gaps[start].text()
+    own_lines[0][1] = notation.window(rows[step].gaps[start], now: 0)
     lines.append(own_lines)
   }
 
