@@ -29,6 +29,7 @@ data CompileOptions {
 
 data ReplayOptions {
   procedure: Text?,  // the procedure to replay, if it isn't the first one
+  start: Text?,      // the clock time of `start`, to show times by the station clock
   log: cli.File?,    // lines such as "1m5s lock", which otherwise come from standard input
 }
 
@@ -40,7 +41,9 @@ CompileOptions is cli.Cli {
   procedure as "-p --procedure NAME", start as "--start HH:MM:SS"
 }
 
-ReplayOptions is cli.Cli { procedure as "-p --procedure NAME", log as "-l --log FILE" }
+ReplayOptions is cli.Cli {
+  procedure as "-p --procedure NAME", start as "--start HH:MM:SS", log as "-l --log FILE"
+}
 
 table Exit    | code: u8 {
   success     | 0
@@ -80,9 +83,10 @@ fn run(command: Command) -> Exit {
       :success
     }
     :replay(files, options) => {
+      notation = notation_from(options.start)
       plan = load(files, options.procedure)
       table = compile(plan) else return report_conflict(plan)
-      follow_log(Replay(plan, table), options.log)
+      follow_log(Replay(plan, table, notation), options.log)
     }
   }
 }

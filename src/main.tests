@@ -818,8 +818,9 @@ test "with --start, a cycle doesn't change" with scenarios {
 
 test "a start that isn't a clock time is quoted, and exits with 2" with scenarios {
   start = each("24:00:00", "4:02:00", "14:02", "30s", "-1")
+  command = each("compile", "replay")
   with_tool(() => {
-    expect run_command("compile pass library --start {start}") == bad_input(
+    expect run_command("{command} pass library --start {start}") == bad_input(
       "--start: `{start}` isn't a clock time such as 14:02:30, from 00:00:00 to 23:59:59"
     )
   })

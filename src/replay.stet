@@ -5,6 +5,7 @@ import ./dispatch { Deadline, Dispatch, Refusal }
 import ./forecast { Window }
 import ./guarantee { Guarantee }
 import ./links
+import ./notation { Notation }
 import ./outlook { Outlook }
 import ./plan { Plan }
 import ./seconds { Range }
@@ -25,6 +26,7 @@ pub type Replay {
   plan: Plan,
   dispatch: Dispatch,
   order: List<Size>,
+  notation: Notation,
   outlook: Outlook?,  // Only screens use it, and only while some expected step is still to come.
 
   // A log may list one second's steps in any order, so these are kept until their turn comes.
@@ -34,14 +36,20 @@ pub type Replay {
 // A step that the procedure doesn't allow at that time.
 pub data Violation { report: Text }
 
-pub fn Replay.new(take plan: Plan, take table: Table) -> Replay {
+pub fn Replay.new(take plan: Plan, take table: Table, notation: Notation = Notation {}) -> Replay {
   outlook: Outlook? = if plan.expectations.is_empty() {
     none
   } else {
     Outlook(table.distances, plan.expectations)
   }
 
-  Replay { plan, outlook, order: table_report.step_order(table), dispatch: Dispatch(table) }
+  Replay {
+    plan,
+    outlook,
+    notation,
+    order: table_report.step_order(table),
+    dispatch: Dispatch(table),
+  }
 }
 
 pub fn Replay.opening(self) -> Text { @heading(start) + @screen() }
@@ -56,7 +64,8 @@ pub fn Replay.follow(edit self, line: [u8], location: Location) -> Text {
   if @ties_awaited(entry) is some(steps) {
     @hold(entry)
     names = @names(@missing(entry.step, steps))
-    return "{entry.time}s {@plan.steps[entry.step]} is held: {names} must follow in this second\n\n"
+    return "{@moment(entry.time)} {@plan.steps[entry.step]} is held: "
+      + "{names} must follow in this second\n\n"
   }
 
   @held[entry.step] = entry
@@ -86,7 +95,7 @@ pub fn Replay.closing(self) -> Text {
   @check_nothing_is_held()
   left = @unlogged().size
   if left == 0 {
-    return "Finished at {@dispatch.progress.now}s, with every constraint met.\n"
+    return "Finished at {@moment(@dispatch.progress.now)}, with every constraint met.\n"
   }
 
   "The log ends with {left.with_noun("step", "steps")} to go.\n"
@@ -136,8 +145,8 @@ fn Replay.check_nothing_is_held(self) {
 }
 
 fn Replay.violation_text(self, entry: Entry, refusal: Refusal) -> Text {
-  "{entry.location.text()}: {@plan.steps[entry.step]} can't happen at {entry.time}s: "
-    + "{@explain(refusal, entry.step)}\n"
+  "{entry.location.text()}: {@plan.steps[entry.step]} can't happen at "
+    + "{@moment(entry.time)}: {@explain(refusal, entry.step)}\n"
 }
 
 fn Replay.first_held(self) -> Entry? { @held.values().first() }
@@ -155,7 +164,9 @@ fn Replay.missing(self, step: Size, awaited: [Size]) -> List<Size> {
 
 fn Replay.awaited(self, step: Size) -> List<Size> { @missing(step, @dispatch.awaited(step)) }
 
-fn Replay.heading(self, step: Size) -> Text { "{@dispatch.progress.now}s {@plan.steps[step]}\n" }
+fn Replay.heading(self, step: Size) -> Text {
+  "{@moment(@dispatch.progress.now)} {@plan.steps[step]}\n"
+}
 
 // Shows what remains after every line so far, including those that are held.
 fn Replay.screen(self) -> Text {
@@ -199,8 +210,9 @@ fn Replay.sure_screen(self, sure: Guarantee) -> Text {
 
 fn Replay.screen_text(self, rows: [Row], deadline: Deadline?) -> Text {
   lines: List<List<Text>> =
-    rows.map(row => ["  {@plan.steps[row.step]}", window_text(row.window), @status(row, deadline)])
-  footer = deadline.map(next => "  next deadline: {@plan.steps[next.step]} by {next.time}s\n")
+    rows.map(row => ["  {@plan.steps[row.step]}", @window_text(row.window), @status(row, deadline)])
+  footer =
+    deadline.map(next => "  next deadline: {@plan.steps[next.step]} by {@upcoming(next.time)}\n")
   unicode.format_table(lines, []) + (footer else "")
 }
 
@@ -219,17 +231,21 @@ fn Replay.status(self, row: Row, deadline: Deadline?) -> Text {
   }
 
   if @plan.expect_lines.has(row.step) { return "expected" }
-  if row.first_chance > row.window.earliest { "ready from {row.first_chance}s" } else { "ready" }
+  if row.first_chance > row.window.earliest {
+    "ready from {@upcoming(row.first_chance)}"
+  } else {
+    "ready"
+  }
 }
 
 fn Replay.explain(self, refusal: Refusal, step: Size) -> Text {
   match refusal {
-    :already_done(time) => "it already happened at {time}s"
-    :in_the_past => "the log has already reached {@dispatch.progress.now}s"
+    :already_done(time) => "it already happened at {@moment(time)}"
+    :in_the_past => "the log has already reached {@moment(@dispatch.progress.now)}"
     :waits_for(steps) => "it waits for {@names(@missing(step, steps))}"
-    :too_early => "its window opens at {forecast.windows(@dispatch)[step].earliest}s"
-    :passes(deadline) if deadline.step == step => "its window closed at {deadline.time}s"
-    :passes(deadline) => "{@plan.steps[deadline.step]} was due by {deadline.time}s"
+    :too_early => "its window opens at {@upcoming(forecast.windows(@dispatch)[step].earliest)}"
+    :passes(deadline) if deadline.step == step => "its window closed at {@moment(deadline.time)}"
+    :passes(deadline) => "{@plan.steps[deadline.step]} was due by {@moment(deadline.time)}"
   }
 }
 
@@ -237,6 +253,11 @@ fn Replay.names(self, steps: [Size]) -> Text {
   steps.sorted().map(step => @plan.steps[step]).join(", ")
 }
 
-fn window_text(window: Window) -> Text {
-  Range { earliest: window.earliest, latest: window.latest }.text()
+fn Replay.moment(self, time: Int) -> Text { @notation.moment(time) }
+
+fn Replay.upcoming(self, time: Int) -> Text { @notation.upcoming(time, @dispatch.progress.now) }
+
+fn Replay.window_text(self, window: Window) -> Text {
+  range = Range { earliest: window.earliest, latest: window.latest }
+  @notation.window(range, @dispatch.progress.now)
 }

@@ -474,3 +474,76 @@ test "a pass is judged at the latest time that a log can have" {
   var replay = begun(sweep + "mine -20s.. after lock")
   expect replay.enter("1000000000000000000 sweep").contains("ready from 1000000000000000025s")
 }
+
+fn begun_at(start_time: Int, text: Str) -> Replay {
+  Replay(plan_of(text), table_of(text), Notation { start: start_time })
+}
+
+fn clock_of(time: Int) -> Text {
+  [time / 3600 % 24, time / 60 % 60, time % 60].map(field => "{field / 10}{field % 10}").join(":")
+}
+
+// Returns the words of each line. Given a start, any time in seconds is put on the clock.
+fn words_of(text: Str, start_time: Int? = none) -> List<List<Text>> {
+  text.lines().map(line => line.words().map(word => {
+    bare = word.trim_chars(ascii_set(":,"))
+    origin = start_time else return Text(word)
+    if seconds.parse_range(bare, 9999) is none or not bare.contains("s") { return Text(word) }
+    ends = bare.split_text("..").map(end => {
+      seconds.parse(end, 9999).map(time => clock_of(origin + time)) else ""
+    })
+
+    word.replace(bare, ends.join(".."))
+  }))
+}
+
+// Tries every line at each turn, so steps are held, and refused for each reason.
+test "with a start, a log in seconds gets the same answers, with each time on the clock" (
+  seed: u64,
+) {
+  var rng = random.new(seed)
+  whole = Game(edit rng)
+  (source, start_time) = (each(whole.text(), whole.sample.text()), 86_399 - rng.below(12))
+  var replay = begun_at(start_time, source), plain = begun(source), pass = Pass(whole.sample)
+  expect words_of(replay.opening()) == words_of(plain.opening(), start_time)
+  while rng.choice(pass.right_lines(game.last_second)) is some((next, next_time)) {
+    for step in 0..whole.sample.step_count {
+      for time in 0..=game.last_second + 1 {
+        var trial = copy replay, plain_trial = copy plain
+        (said, goes_on) = trial.answer(step, time)
+        (plain_said, plain_goes_on) = plain_trial.answer(step, time)
+        expect (words_of(said), goes_on) == (words_of(plain_said, start_time), plain_goes_on)
+      }
+    }
+
+    pass = pass.after(next, next_time)
+    expect replay.accepts(next, next_time) and plain.accepts(next, next_time)
+  }
+
+  expect words_of(replay.closing()) == words_of(plain.closing(), start_time)
+}
+
+test "with a start, seconds don't wrap around at a day" {
+  var replay = begun_at(0, procedure)
+  expect replay.enter("86412 rise") fails Violation {
+    report: "log:1: rise can't happen at 00:00:12: its window closed at 00:00:20\n",
+  }
+
+  for line in ["10 rise", "15 lock", "1m beacon", "1000000000000000000 set"] {
+    _ = replay.enter(line)
+  }
+
+  expect replay.closing() == "Finished at 01:46:40, with every constraint met.\n"
+}
+
+const next_day = "procedure p\nstep a\nstep b\nb 86430..86440 after start"
+
+test "a screen counts days from its own heading" {
+  var replay = begun_at(0, next_day)
+  expect replay.enter("35 b") fails Violation {
+    report: "log:1: b can't happen at 00:00:35: its window opens at 00:00:30+1d\n",
+  }
+
+  expect replay.opening().ends_with("  next deadline: b by 00:00:40+1d\n\n")
+  expect replay.enter("35 a").lines()[..2] == ["00:00:35 a", "  b  00:00:30..00:00:40+1d  ready"]
+}
