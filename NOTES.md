@@ -2,9 +2,10 @@
 
 ## Open questions
 - Which day is a logged clock time on? The ticket doesn't say, and a pass may cross midnight. I take
-  the day that puts it in its step's window, or else nearest to the latest line, and the later day in
-  a tie. A window that has no end, or lasts a day or more, counts for its first 12 hours. So
-  `00:00:04` is 34s after a start at `23:59:30`, and `23:59:50` is before a start at `00:00:10`.
+  the day that puts it between its window's opening and the next deadline, or else nearest to the
+  latest line, and the later day in a tie. With no deadline less than a day after the opening, only
+  the window's first 12 hours count, and a later time has to be logged in seconds. So `00:00:04` is
+  34s after a start at `23:59:30`, and `23:59:50` is before a start at `00:00:10`.
 - How should a window that's a day or more away be shown? A bare clock time would offer a time that
   breaks rules 1 and 3. So a window's end, `ready from` or next deadline that's 24 hours or more after
   its screen's heading, or after `start` in a table, says how many midnights away it is, as in

@@ -204,7 +204,7 @@ pub fn obstacle(dispatch: Dispatch, step: Size, time: Int) -> Refusal? {
 }
 
 // A step comes late enough for every other to be within its distance.
-fn earliest(dispatch: Dispatch, step: Size) -> Int {
+pub fn earliest(dispatch: Dispatch, step: Size) -> Int {
   require step < dispatch.step_count()
   claim every other in 0..dispatch.step_count() {
     is_within(dispatch.progress.time_or_now(other) - result, dispatch.distance(step, other))

@@ -825,3 +825,140 @@ test "a start that isn't a clock time is quoted, and exits with 2" with scenario
     )
   })
 }
+
+test "with --start, a log may mix clock times and seconds" with scenarios {
+  log = "06:59:55 rise\n23s lock\n07:00:06 record\n"
+  stdout = """
+    06:59:40 start
+      rise    06:59:50..07:00:00  expected
+      lock    06:59:52..07:00:45  waits for rise
+      record  06:59:55..07:00:50  waits for rise
+      next deadline: rise by 07:00:00
+
+    06:59:55 rise
+      lock    06:59:57..07:00:40  expected
+      record  07:00:00..07:00:45  ready from 07:00:20
+      next deadline: lock by 07:00:40
+
+    07:00:03 lock
+      record  07:00:03..07:00:08  ready
+      next deadline: record by 07:00:08
+
+    07:00:06 record
+
+    Finished at 07:00:06, with every constraint met.
+
+    """
+
+  with_tool(() => {
+    write_file("p.proc", rise_and_lock)
+    expect run_command("replay p.proc --start 06:59:40", input: log) == CommandResult { stdout }
+  })
+}
+
+test "with --start, held steps and violations have clock times" with scenarios {
+  source = """
+    procedure p
+      step rise
+      step send
+      step stop
+      rise 30s..40s after start
+      send 0s..20s after rise
+      stop 1m..2m after send
+    """
+
+  log = "14:02:34 send\n14:02:34 rise\n14:04:35 stop\n"
+  stdout = """
+    14:02:00 start
+      rise  14:02:30..14:02:40  ready
+      send  14:02:30..14:03:00  waits for rise
+      stop  14:03:30..14:05:00  waits for send
+      next deadline: rise by 14:02:40
+
+    14:02:34 send is held: rise must follow in this second
+
+    14:02:34 rise
+    14:02:34 send
+      stop  14:03:34..14:04:34  ready
+      next deadline: stop by 14:04:34
+
+    standard input:3: stop can't happen at 14:04:35: its window closed at 14:04:34
+
+    """
+
+  with_tool(() => {
+    write_file("p.proc", source)
+    expect run_command("replay p.proc --start 14:02:00", input: log)
+      == CommandResult { exit_code: 1, stdout }
+  })
+}
+
+const rise_and_send = """
+  procedure p
+    step rise
+    step send
+    rise 30s..40s after start
+    send 5s..20s after rise
+  """
+
+test "a clock time that's malformed or before the start is a mistake" with scenarios {
+  log = "14:01:50 rise\n14:02:34 rise\n14:02:61 send\n14:02:45 send\n"
+  stdout = """
+    14:02:00 start
+      rise  14:02:30..14:02:40  ready
+      send  14:02:35..14:03:00  waits for rise
+      next deadline: rise by 14:02:40
+
+    14:02:34 rise
+      send  14:02:39..14:02:54  ready
+      next deadline: send by 14:02:54
+
+    14:02:45 send
+
+    Finished at 14:02:45, with every constraint met.
+
+    """
+
+  stderr = "timeline: standard input:1: `14:01:50` is 10s before the start, which was at 14:02:00\n"
+    + "timeline: standard input:3: `14:02:61` isn't a clock time such as 14:02:30,"
+    + " from 00:00:00 to 23:59:59\n"
+
+  with_tool(() => {
+    write_file("p.proc", rise_and_send)
+    expect run_command("replay p.proc --start 14:02:00", input: log)
+      == CommandResult { exit_code: 2, stdout, stderr }
+  })
+}
+
+test "a log file stops at a clock time that's a mistake" with scenarios {
+  time = each("14:01:59", "14:2:34")
+  with_tool(() => {
+    write_file("p.proc", rise_and_send)
+    write_file("p.log", "{time} rise\n14:02:34 rise\n")
+    outcome = run_command("replay p.proc --log p.log --start 14:02:00")
+    expect outcome.exit_code == 2
+    expect outcome.stdout.ends_with("next deadline: rise by 14:02:40\n\n")
+    expect outcome.stderr.starts_with("timeline: p.log:1: `{time}` is")
+  })
+}
+
+test "without --start, a clock time in a log is a mistake" with scenarios {
+  stdout = """
+    0s start
+      rise  30s..40s  ready
+      send  35s..60s  waits for rise
+      next deadline: rise by 40s
+
+
+    """
+
+  stderr = "timeline: p.log:1: `14:02:34` isn't a time such as 65s or 1m5s,"
+    + " in whole seconds from 0 to 10^18\n"
+
+  with_tool(() => {
+    write_file("p.proc", rise_and_send)
+    write_file("p.log", "14:02:34 rise\n")
+    expect run_command("replay p.proc --log p.log")
+      == CommandResult { exit_code: 2, stdout, stderr }
+  })
+}

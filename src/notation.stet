@@ -2,6 +2,7 @@
 import ./seconds { Range }
 
 const day = 24 * 60 * 60
+const half_day = day / 2
 
 // Seconds since midnight.
 pub type ClockTime = Int where 0 <= it < day
@@ -47,4 +48,45 @@ pub fn Notation.upcoming(self, time: Int, now: Int) -> Text {
 
 pub fn Notation.window(self, range: Range, now: Int) -> Text {
   range.text_with(end => @upcoming(end, now))
+}
+
+// Returns the seconds from `start` that a logged clock time stands for, which may be negative. It
+// has no date, so it's taken to be from `opens` to `due` if it can be, and otherwise nearest `now`.
+pub fn elapsed(start: ClockTime, clock: ClockTime, now: Int, opens: Int, due: Int?) -> Int {
+  require now <= opens
+
+  // At that moment, the clock shows the time that was logged.
+  claim (start + result - clock) % day == 0
+
+  // A time when the step can be done is read as itself, unless another such time looks the same.
+  claim every time: Int {
+    if opens <= time and (start + time - clock) % day == 0 and due is some(end) {
+      if time <= end < opens + day { result == time }
+    }
+  }
+
+  // With a deadline in the next 12 hours, no time within 12 hours of now is put on another day.
+  claim every time: Int {
+    if due is some(end) and end <= now + half_day and (start + time - clock) % day == 0 {
+      if now - half_day < time <= now + half_day { result == time }
+    }
+  }
+
+  // With no deadline, the window's first 12 hours are read as themselves, and nothing is put later.
+  claim if due is none { result <= opens + half_day }
+  claim every time: Int {
+    if due is none and (start + time - clock) % day == 0 {
+      if opens <= time <= opens + half_day { result == time }
+    }
+  }
+
+  // A span of a whole day would take in every clock time, even one from just before the start.
+  last = if due is some(end) and end - opens < day { end } else { opens + half_day }
+  in_span = next_reading(start, clock, opens)
+  if in_span <= last { in_span } else { next_reading(start, clock, now - half_day + 1) }
+}
+
+// Returns the first moment, at or after `from`, when the clock reads `clock`.
+fn next_reading(start: ClockTime, clock: ClockTime, from: Int) -> Int {
+  from + (clock - clock_at(start, from)).floor_mod(day)
 }

@@ -5,7 +5,7 @@ import ./dispatch { Deadline, Dispatch, Refusal }
 import ./forecast { Window }
 import ./guarantee { Guarantee }
 import ./links
-import ./notation { Notation }
+import ./notation { ClockTime, Notation, elapsed, not_a_clock_time, parse_clock }
 import ./outlook { Outlook }
 import ./plan { Plan }
 import ./seconds { Range }
@@ -110,14 +110,41 @@ fn Replay.parse_entry(self, line: [u8], location: Location) -> Entry? {
   [time_text, name] = words
     else fail Mistake { location, message: "expected a time and a step, such as `1m5s lock`" }
 
+  if @notation.start is some(origin) and time_text.has(':') {
+    clock = parse_clock(time_text)
+      else fail Mistake { location, message: not_a_clock_time(time_text) }
+    return @clock_entry(origin, clock, @find_step(name, location), location)
+  }
+
   time = seconds.parse(time_text, max_time) else fail Mistake {
     location,
     message: "`{time_text}` isn't a time such as 65s or 1m5s, in whole seconds from 0 to 10^18",
   }
 
-  step = @plan.find_step(name)
-    else fail Mistake { location, message: "there's no step named `{name}`" }
-  Entry { step, time, location }
+  Entry { step: @find_step(name, location), time, location }
+}
+
+fn Replay.find_step(self, name: Str, location: Location) -> Size {
+  @plan.find_step(name) else fail Mistake { location, message: "there's no step named `{name}`" }
+}
+
+fn Replay.clock_entry(
+  self,
+  origin: ClockTime,
+  clock: ClockTime,
+  step: Size,
+  location: Location,
+) -> Entry {
+  now = @first_held()?.time else @dispatch.progress.now
+  opens = max(now, forecast.earliest(@dispatch, step))
+  time = elapsed(origin, clock, now, opens, @next_deadline()?.time)
+  if 0 <= time <= max_time { return Entry { step, time, location } }
+
+  problem = if time < 0 { "{-time}s before" } else { "more than 10^18 seconds after" }
+  fail Mistake {
+    location,
+    message: "`{@moment(time)}` is {problem} the start, which was at {@moment(0)}",
+  }
 }
 
 // Returns the steps that the entry waits for, if they may all share its second.

@@ -547,3 +547,70 @@ test "a screen counts days from its own heading" {
   expect replay.opening().ends_with("  next deadline: b by 00:00:40+1d\n\n")
   expect replay.enter("35 a").lines()[..2] == ["00:00:35 a", "  b  00:00:30..00:00:40+1d  ready"]
 }
+
+// Returns what's printed for the line, however it's taken.
+fn Replay.reply(edit self, line: Str) -> Text {
+  @enter(line) catch e {
+    match e {
+      Mistake(mistake) => "mistake: {mistake.message}"
+      Violation(violation) => violation.report
+    }
+  }
+}
+
+// Midnight comes a little before the start, or during the pass.
+test "a clock time gets the answer that its seconds would, unless it's before the start" (
+  seed: u64,
+) {
+  var rng = random.new(seed)
+  sample = each(model.possible(seed, 6, 4), model.tight(seed, 6))
+  start_time = (86_390 + rng.below(13)) % 86_400
+  var replay = begun_at(start_time, sample.text()), pass = Pass(sample)
+  while rng.choice(pass.right_lines(pass.now + 4)) is some((next, next_time)) {
+    for step in 0..sample.step_count {
+      for time in -3..=pass.now + 5 {
+        var trial = copy replay, in_seconds = copy replay
+        (clock, name) = (clock_of(86_400 + start_time + time), model.step_name(step))
+        expect trial.reply("{clock} {name}")
+          == if time < 0 {
+            "mistake: `{clock}` is {-time}s before the start, which was at {clock_of(start_time)}"
+          } else {
+            in_seconds.reply("{time} {name}")
+          }
+      }
+    }
+
+    pass = pass.after(next, next_time)
+    _ = replay.enter("{clock_of(start_time + next_time)} {model.step_name(next)}")
+  }
+}
+
+test "a clock time is taken on the day when its step can be done" {
+  time = each(13 * 3600, 86_399, 86_400, 999_999_999)
+  gap = each("{time}", "{time}..", "{time - 40_000}..{time}")
+  var replay = begun_at(50_000, "procedure p\nstep a\na {gap} after start")
+  _ = replay.enter("{clock_of(50_000 + time)} a")
+  expect replay.dispatch.progress.now == time
+}
+
+test "a window with no end in sight doesn't make tomorrow of a time before the start" {
+  var replay = begun_at(10, "procedure p\nstep a\n" + each("", "a ..1440m after start"))
+  expect replay.reply("23:59:50 a")
+    == "mistake: `23:59:50` is 20s before the start, which was at 00:00:10"
+  expect replay.reply("12:00:11 a").starts_with("mistake: `12:00:11` is 43199s before")
+  expect replay.reply("12:00:10 a") == "12:00:10 a\n\n"
+}
+
+test "a clock time is taken on the day of a held step" {
+  var replay = begun_at(0, tied_chain)
+  expect replay.enter("864005 b").starts_with("00:00:05 b is held")
+  expect replay.enter("00:00:05 a").starts_with("00:00:05 a\n00:00:05 b\n")
+  expect replay.dispatch.progress.now == 864_005
+}
+
+test "a clock time can't pass the latest time that a log can have" {
+  var replay = begun_at(0, tied_chain)
+  _ = replay.enter("1000000000000000000 a")
+  expect replay.reply("01:46:41 b").contains("is more than 10^18 seconds after the start")
+  expect replay.reply("01:46:40 b").starts_with("01:46:40 b\n")
+}
