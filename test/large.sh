@@ -23,6 +23,15 @@ awk 'BEGIN {
 "$PROGRAM" replay large.proc < large.log > replayed
 test "$(tail -n 1 replayed)" = "Finished at 2498s, with every constraint met."
 
+# The same log by the station clock, through midnight.
+awk '{
+  t = (85200 + $1) % 86400
+  printf "%02d:%02d:%02d %s\n", t / 3600, t / 60 % 60, t % 60, $2
+}' large.log > clock.log
+
+"$PROGRAM" replay large.proc --start 23:40:00 < clock.log > replayed
+test "$(tail -n 1 replayed)" = "Finished at 00:21:38, with every constraint met."
+
 # One second too few, which takes a cycle through the whole row to show.
 printf 'procedure tight\ninclude large\nlarge.b500.off ..1498s after large.b1.on\n' > tight.proc
 code=0
