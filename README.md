@@ -9,6 +9,7 @@ replays actual step times against it, narrowing the remaining windows as it goes
     tmp/timeline replay examples/pass.proc examples/library.proc --log examples/pass.log
     tmp/timeline compile examples/rushed.proc examples/library.proc
     tmp/timeline compile examples/lock.proc
+    tmp/timeline compile examples/lock.proc --start 14:02:00
 
 Both commands take the first procedure in the files, or the one that `--procedure NAME` names. They
 exit with 1 if the timing is contradictory or the log breaks it, with 2 for input that can't be
@@ -132,6 +133,29 @@ The cost grows with about the cube of the size: 2,000 steps with 500 or more exp
 740 MB, 9 seconds to compile and 5 for a line. Lines cost nothing extra once the last expected step
 is done, and nor does a procedure that has none.
 
+## The station clock
+
+Give either command the clock time of `start`, as `HH:MM:SS` from `00:00:00` to `23:59:59`, and every
+moment is shown by the clock. Gaps and cycles stay in seconds. A log may then give clock times, seconds
+from `start` or both, so `14:02:12 sweep` and `12s sweep` get the same answer:
+
+    tmp/timeline replay examples/lock.proc --start 14:02:00
+
+    14:02:12 sweep
+      record  14:02:14..14:03:02  ready from 14:02:37
+      lock    14:02:14..14:02:57  expected
+      send    14:02:15..14:03:10  waits for lock
+      next deadline: lock by 14:02:57
+
+A clock time that's malformed or from before the start is a mistake in that line, and so is any clock
+time without `--start`.
+
+A pass may cross midnight, as the window `23:59:50..00:00:10` does. A logged clock time is taken on the
+day that puts it between its window's opening and the next deadline, or else nearest to the latest
+line. If no deadline comes less than a day after the opening, only the window's first 12 hours count,
+so log a later time in seconds. A window or deadline that's 24 hours or more away says how many
+midnights come first, as in `14:02:30+1d`.
+
 ## What's proved, and what isn't
 
 The proofs begin at the parsed lines, and stop at the table and windows in memory. They're about
@@ -161,6 +185,14 @@ to a table or a screen:
   is never due before its range is up.
 - A pass is only judged not to be sure if no strategy is sure, and no finish of a sure strategy
   breaks a gap or lies outside a window.
+
+Given a logged clock time, its window's opening and the next deadline, these are proved of the moment
+that it's taken for. Finding those three is only tested.
+- The clock shows that time at that moment.
+- A time from the opening to the deadline is taken for itself, if they're less than a day apart. With
+  no deadline, so is one in the window's first 12 hours.
+- With a deadline in the next 12 hours, no time less than 12 hours from the latest line is put on
+  another day.
 
 These are checked on every call, which crashes if one is false:
 - A reported cycle closes, and its seconds add up to a conflict.
@@ -194,6 +226,11 @@ every move of both sides:
 That replay treats lines as it would plain steps' is tested by comparing the program with itself.
 Taking the satellite's ranges from `expect` lines, and how compact their table is, are tested on
 examples.
+
+With `--start`, that a log in seconds gets the same answers with each moment on the clock, and that a
+clock time is answered as its seconds would be, are tested by comparing the program with itself, on
+random passes around midnight. Reading and writing `HH:MM:SS` are tested on every second of the day.
+Tables by the clock, and passes of more than 12 hours, are tested on examples.
 
 The wording of mistakes and violations, line endings and the command line are tested on examples.
 
