@@ -159,15 +159,17 @@ midnights come first, as in `14:02:30+1d`.
 ## What's proved, and what isn't
 
 The proofs begin at the parsed lines, and stop at the table and windows in memory. They're about
-calls that return, so they don't rule out a crash. Taking each `expect` as a plain step and gap,
-these are proved:
+calls that return, so they don't rule out a crash. A *limit* is one end of a gap, or the rule that no
+step comes before `start`.
+
+These are proved of a procedure with no expected step. For one that has some, they take each `expect`
+as a plain step and gap, so they don't cover its printed table or its sure windows.
 - A procedure is compiled from exactly the limits that its lines give, with all of each inclusion's
   on that copy's steps. Each limit is kept with the line that gives it.
 - An enabled step is accepted at any time in its window that passes no deadline. After any accepted
   steps, doing the rest as their windows open meets every limit.
 - However tight the timing, no step is dispatched while one that the gaps put before it isn't done.
-  That order has every chain of such gaps, and nothing more. Each wait in the table comes from it, or
-  is for a step that's earlier in every valid finish.
+  A step only waits for one that the gaps put before it, or that's earlier in every valid finish.
 - The table is enough: keeping to its gaps and first windows keeps to every gap that it leaves out.
 - The next step of a valid finish is never refused, unless it waits for others in the same second.
   One of that second's steps is always enabled, so every valid finish can be dispatched, and some
@@ -178,16 +180,19 @@ these are proved:
 - Timing is only called contradictory if no schedule meets it.
 - A log line that's refused as a mistake leaves the pass as it was, with its clock and held steps.
 
-Given the limits and the satellite's ranges, these are proved of the sure gaps, before they're reduced
-to a table or a screen:
+With expected steps, the compiler first works out all the gaps that keep a pass sure, and then reduces
+them to a table or a screen. Given the limits and the satellite's ranges, these are proved of those
+gaps, before they're reduced:
 - If you keep to them, no time that the satellite picks in its ranges breaks one, and a finished pass
   meets every limit. A step that's due can be done, or waits for another that's due. An expected step
   is never due before its range is up.
 - A pass is only judged not to be sure if no strategy is sure, and no finish of a sure strategy
   breaks a gap or lies outside a window.
 
-Given a logged clock time, its window's opening and the next deadline, these are proved of the moment
-that it's taken for. Finding those three is only tested.
+These are proved of the moment that a logged clock time is taken for, given the latest line's time,
+the window's opening and the next deadline. Finding those is only tested. They're found as if each
+`expect` were a plain step and gap, so they may not be the ones on a sure screen, and a clock time
+over 12 hours into a sure window may be refused. Log that one in seconds.
 - The clock shows that time at that moment.
 - A time from the opening to the deadline is taken for itself, if they're less than a day apart. With
   no deadline, so is one in the window's first 12 hours.
@@ -218,6 +223,7 @@ compiler:
 For expected steps, these are only tested, on up to 5 steps and 8 seconds, against a model that plays
 every move of both sides:
 - The printed table, with its `unless` gaps, offers just the moves that keep the pass sure.
+- A step of yours that the gaps put before an expected one is due by that one's first second.
 - A step waits just when the sure finishes or the written order call for it, and each end of a window
   is part of a sure finish.
 - Each row of a `can't be guaranteed` cycle says what its line does, and those lines alone aren't sure.
@@ -230,7 +236,8 @@ examples.
 With `--start`, that a log in seconds gets the same answers with each moment on the clock, and that a
 clock time is answered as its seconds would be, are tested by comparing the program with itself, on
 random passes around midnight. Reading and writing `HH:MM:SS` are tested on every second of the day.
-Tables by the clock, and passes of more than 12 hours, are tested on examples.
+Tables by the clock, and passes of more than 12 hours, are tested on examples. That a clock time from
+before the start is a mistake is only tested.
 
 The wording of mistakes and violations, line endings and the command line are tested on examples.
 
