@@ -49,3 +49,58 @@ These are documented or look deliberate, but could hurt. The first four are with
 6. The largest procedures can cost more than README.md's "up to 9 seconds to compile and 5 for a
    line". A chain of 2,000 steps, each `expect`ed `1s..5s` after the last, with a deadline on the
    final one, took 30 s to compile, where a plain chain took 6 s.
+
+## 2027-01-08, a second look
+I found one more bug, which is minutes of work where seconds would do. I found no new wrong answer.
+
+### What I tried
+- About 160,000 random procedures of up to 25 steps, with nested inclusions and shuffled lines,
+  against a separate judge of sureness (Morris's 2014 algorithm). Each verdict agreed. Each of the
+  40,000 cycles quoted its lines, closed and added up, and those lines alone weren't sure.
+- A replay of each that wasn't contradictory, with ties in any order, so that steps were held. I
+  checked about 600,000 screens for `at risk`, `ready`, `ready from` and the next deadline.
+- About 135,000 such tables, dispatched from their text. At each edge of a window, they offered just
+  the times that keep the pass sure.
+- A live replay on a terminal, a pipe and a non-blocking pipe, with half lines, stops and resizes.
+- Byte order marks, an 80 MB line, keywords as names, odd numbers and file names, repeated options,
+  and a cycle that totals more than 32 bits.
+- About 3,000 random blocks, each included 50 times and linked to its neighbors, under a range of
+  deadlines. At 200 steps none took over 0.3 s. Eight of the slowest each took over 150 s at 2,000.
+
+### Bug: expected steps in order, with a deadline, take minutes
+This uploads `n` commands, whose acknowledgements have to come in order, within 40 minutes:
+
+    n=500
+    { echo procedure upload
+      for i in $(seq $n); do echo "include cmd as c$i"; done
+      for i in $(seq 2 $n); do echo "c$i.ack 0s.. after c$((i-1)).ack"; done
+      echo "c$n.ack ..40m after start"
+      printf 'procedure cmd\nstep send\nexpect ack 1s..3s after send\n'
+    } > upload.proc
+
+- Right answer: a table in a few seconds. README.md says that the cost "grows with about the cube of
+  the size", and gives "9 seconds to compile and 5 for a line" at 2,000 steps. Without the deadline,
+  this compiles in 3 s. With each send's implied deadline added after it, from `c1.send ..1399s after
+  start` on, the very same table comes in 4 s.
+- What it did: it took 142 s, at half the limit on steps. The cost grows with the fourth power, and a
+  replay pays it again for each line. At 300 commands, which could fit a 12-minute pass, `0s c1.send`
+  takes 18 s to be answered with `next deadline: c1.ack by 3s`.
+
+| Commands | Steps | Compile | Each of a replay's first four lines |
+|-|-|-|-|
+| 100 | 200 | 0.3 s | 0.3 s |
+| 200 | 400 | 4 s | 4 s |
+| 300 | 600 | 19 s | 18 to 20 s |
+| 500 | 1,000 | 142 s | not timed |
+| 1,000 | 2,000 | stopped after 9 minutes | not timed |
+
+The owner's target, of about a second for 200 steps, was met in all that I tried.
+
+### For the owner to decide
+These are documented or look deliberate, but could hurt.
+1. `b 1..2m after a` is read as 1s..120s with no warning, though its writer may mean 1 to 2 minutes.
+2. A comment runs past a Unicode line separator (U+2028 or U+0085), so a gap that follows one is
+   dropped with no warning, though some editors show it on its own line. A lone CR is refused for that.
+3. Given `--log` or `--start` twice, the last is used with no warning, so the first log is never read.
+4. One byte that isn't UTF-8, such as a Latin-1 degree sign in a comment, gets a procedure file refused
+   with no line number.
