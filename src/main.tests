@@ -962,3 +962,37 @@ test "without --start, a clock time in a log is a mistake" with scenarios {
       == CommandResult { exit_code: 2, stdout, stderr }
   })
 }
+
+test "a bare number opposite minutes is a mistake, and other ranges stay" with scenarios {
+  source = """
+    procedure p
+      step a
+      step b
+      step c
+      step d
+      a 30..40s after start
+      b 1s..2m after a
+      c 0..2m after b
+      d 30..40 after c
+    """
+
+  stdout = """
+    p: 4 steps, 3 gaps kept
+
+    step  window     gaps
+    a     30s..40s
+    b     31s..160s  1s..120s after a  (waits)
+    c     31s..280s  0s..120s after b  (waits)
+    d     61s..320s  30s..40s after c  (waits)
+
+    """
+
+  with_tool(() => {
+    write_file("p.proc", source)
+    expect run_command("compile p.proc") == CommandResult { stdout }
+
+    write_file("p.proc", "procedure p\n  step a\n  step b\n  b 1..2m after a\n")
+    expect run_command("compile p.proc")
+      == bad_input("p.proc:4: `1..2m` has minutes at one end, so give the other a unit: s or m")
+  })
+}
