@@ -79,3 +79,46 @@ test "an expected step has a closed range of at least 1s, after its anchor" {
 test "a step may still be named expect" {
   expect mistake("procedure p\nstep expect\nexpect 0s.. before start") == "no mistake"
 }
+
+// A writer could mean a bare number in the unit of the range's other end.
+data End { text: Text, seconds: Int, is_bare: Bool = false, unit: Int = 1 }
+
+fn End.as_meant_opposite(self, other: End) -> Int {
+  if @is_bare { @seconds * other.unit } else { @seconds }
+}
+
+fn ends_of_every_form() -> List<End> {
+  var ends = List<End>()
+  for count in [0, 1, 90] {
+    ends.append([
+      End { text: "{count}", seconds: count, is_bare: true },
+      End { text: "0{count}", seconds: count, is_bare: true },
+      End { text: "{count}s", seconds: count },
+      End { text: "{count}m", seconds: count * 60, unit: 60 },
+      End { text: "{count}m5s", seconds: count * 60 + 5, unit: 60 },
+    ])
+  }
+
+  ends + ends.map(end => End { ..end, text: "-{end.text}", seconds: -end.seconds })
+}
+
+test "a range is accepted just when its writer could only mean one thing" {
+  form = each("a RANGE after b", "a RANGE before b", "expect a RANGE after b")
+  for low in ends_of_every_form() {
+    for high in ends_of_every_form() {
+      range = "{low.text}..{high.text}"
+      said = mistake("procedure p\n" + form.replace("RANGE", range))
+      meant = Range { earliest: low.as_meant_opposite(high), latest: high.as_meant_opposite(low) }
+      if meant != (Range { earliest: low.seconds, latest: high.seconds }) {
+        expect said == "f:2: `{range}` has minutes at one end, so give the other a unit: s or m"
+      } else {
+        expect seconds.parse_range(range, max_gap_seconds) == meant
+        expect (said == "no mistake") == (low.seconds >= 1 or not form.starts_with("expect"))
+      }
+    }
+
+    for range in ["{low.text}", "{low.text}..", "..{low.text}"] {
+      expect mistake("procedure p\na {range} after b") == "no mistake"
+    }
+  }
+}
