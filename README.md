@@ -33,7 +33,8 @@ guaranteed.
 A gap is `STEP RANGE after STEP` or `STEP RANGE before STEP`. A range is `5s..20s` or exactly `5s`,
 and its ends may be negative. An open end has no limit, so `..20s after rise` also allows any time
 before rise, and `0s..20s` doesn't. Times are whole seconds, as in `90`, `90s` or `1m30s`. They count
-from `start`, which all procedures share, and no step comes before it.
+from `start`, which all procedures share, and no step comes before it. If one end of a range has
+minutes, the other needs a unit unless it's zero, so `1..2m` is a mistake and `0..2m` isn't.
 
 The chosen procedure may have at most 2,000 steps, not counting `start`, and 10,000 inclusions. Every
 copy counts, at any depth, and procedures that it doesn't use don't. Past either limit, both commands

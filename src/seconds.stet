@@ -47,3 +47,8 @@ pub fn parse_range(text: Str, limit: Int) -> Range? {
     latest: if high.is_empty() { none } else { try parse_signed(high, limit) },
   }
 }
+
+// Says whether a range has a bare number that could be meant as minutes, as 1..2m does.
+pub fn needs_unit(range: Str) -> Bool {
+  range.has('m') and range.split_text("..").any(end => end.to_int() is some(bare) and bare != 0)
+}

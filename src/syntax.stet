@@ -86,10 +86,16 @@ fn parse_statement(words: [Str], location: Location) -> Statement {
 }
 
 fn parse_range(text: Str, location: Location) -> Range {
-  seconds.parse_range(text, max_gap_seconds) else fail Mistake {
+  range = seconds.parse_range(text, max_gap_seconds) else fail Mistake {
     location,
     message: "`{text}` isn't a range such as 5s, 5s..1m30s, 5s.. or ..20s,"
       + " in whole seconds up to {max_gap_seconds.with_commas()}",
+  }
+
+  if not seconds.needs_unit(text) { return range }
+  fail Mistake {
+    location,
+    message: "`{text}` has minutes at one end, so give the other a unit: s or m",
   }
 }
 

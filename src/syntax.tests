@@ -17,7 +17,7 @@ test "every kind of statement is read" {
 
       include dump
       include dump as again
-      rise 5..1m after start
+      rise 5s..1m after start
       dump.stop 10s.. before rise
     procedure dump
     """)

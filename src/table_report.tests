@@ -16,7 +16,7 @@ test "steps are in order of time, and each gap is under its later step" {
       step free
       a 10..20 after start
       b 0..30 after a
-      c 5..1m after a
+      c 5s..1m after a
       c -3..8 after b
       c 1s.. after a
     """
