@@ -359,6 +359,44 @@ test "a violation after a typo ends the replay, which exits with 2" with scenari
   })
 }
 
+test "a live replay goes on after a line for start or for a logged step" with scenarios {
+  log = "0 start\n34 rise\n34 rise\n41 send\n42 send\n90 rise\n41 lock\n41 lock\n"
+  stdout = contact_until_rise + """
+    41s send is held: lock must follow in this second
+
+    41s lock
+    41s send
+
+    Finished at 41s, with every constraint met.
+
+    """
+
+  stderr = """
+    timeline: standard input:1: `start` already happened at 0s
+    timeline: standard input:3: `rise` already happened at 34s
+    timeline: standard input:5: `send` already happened at 41s
+    timeline: standard input:6: `rise` already happened at 34s
+    timeline: standard input:8: `lock` already happened at 41s
+
+    """
+
+  with_tool(() => {
+    write_file("contact", contact)
+    expect run_command("replay contact", input: log)
+      == CommandResult { exit_code: 2, stdout, stderr }
+  })
+}
+
+test "a log file stops at a repeated line" with scenarios {
+  stderr = "timeline: p.log:2: `rise` already happened at 34s\n"
+  with_tool(() => {
+    write_file("contact", contact)
+    write_file("p.log", "34 rise\n34 rise\n41 lock\n45 send\n")
+    expect run_command("replay contact --log p.log")
+      == CommandResult { exit_code: 2, stdout: contact_until_rise, stderr }
+  })
+}
+
 // Returns a line of each kind that can't be understood.
 fn garbled_lines(time: Int, step: Str) -> List<List<u8>> {
   lines: List<Text> = [
