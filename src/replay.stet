@@ -59,6 +59,14 @@ pub fn Replay.follow(edit self, line: [u8], location: Location) -> Text {
   // A line that can't be understood leaves the pass as it was.
   claim if fails Mistake(_) { identical(self, old self) }
 
+  // A line for a step that's already logged is such a line, whatever its time.
+  claim if line.utf8() is some(text)
+      and text.cut('#').0.words().list() is [_, name]
+      and (old @plan).find_step(name) is some(step)
+      and ((old @dispatch).progress.times.get(step) is some(some(_)) or (old @held).has(step)) {
+    fails Mistake(_)
+  }
+
   entry = @parse_entry(line, location) else return ""
   if @first_held()?.time != entry.time { @check_nothing_is_held() }
   if @ties_awaited(entry) is some(steps) {

@@ -558,6 +558,31 @@ fn Replay.reply(edit self, line: Str) -> Text {
   }
 }
 
+test "a line for start or for a logged step leaves the pass as it was, whatever its time" (
+  seed: u64,
+) {
+  sample = each(model.possible(seed, 6, 4), model.tight(seed, 6))
+  var replay = begun_at(0, sample.text()), undisturbed = begun_at(0, sample.text())
+  var pass = Pass(sample), rng = random.new(seed), logged: List<(Text, Int)> = [("start", 0)]
+  loop {
+    for (name, done_at) in logged {
+      for time in [done_at, pass.now, pass.now + 1, rng.below(86_400)] {
+        for form in ["{time}", clock_of(time)] {
+          expect replay.reply("{form} {name}")
+            == "mistake: `{name}` already happened at {clock_of(done_at)}"
+        }
+      }
+    }
+
+    (step, time) = rng.choice(pass.right_lines(pass.now + 4)) else break
+    pass = pass.after(step, time)
+    logged.push((model.step_name(step), time))
+    expect replay.answer(step, time) == undisturbed.answer(step, time)
+  }
+
+  expect replay.closing().starts_with("Finished")
+}
+
 // Midnight comes a little before the start, or during the pass.
 test "a clock time gets the answer that its seconds would, unless it's before the start" (
   seed: u64,
