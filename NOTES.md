@@ -25,7 +25,8 @@
 6. Each inclusion of a procedure brings all of its constraints, on its own copy of the steps.
 7. However tight the timing, I'm never offered a step while one that my gaps put before it isn't
    done.
-8. On standard input, a line that can't be understood leaves the pass as it was.
+8. On standard input, a line that can't be understood leaves the pass as it was. So does a line for
+   `start`, or for a step that's already logged.
 9. If I get a table and keep to it, I finish with every constraint met, whatever times the satellite
    picks in its ranges.
 10. I'm told "can't be guaranteed" or "at risk" exactly when the pass isn't sure. The rows of that
@@ -59,7 +60,7 @@
   `expect` were a plain step and gap.
 - A step that can't be next until after the next deadline is shown as waiting for the step that's
   due, even if an early satellite could free it sooner.
-- A log may stop before the pass is finished, which exits with 0. It doesn't list `start`.
+- A log may stop before the pass is finished, which exits with 0.
 - With `--start`, a logged time is shown as a clock time, however it was written. One that's after the
   start but before the latest line is a violation, as it is in seconds.
 - Contradictions and violations go to standard output, and mistakes in the input to standard error.

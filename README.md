@@ -91,7 +91,8 @@ a step that's logged ahead of one that it waits for is `held` until that one fol
 
 On standard input, a line that can't be understood gets a complaint on standard error at once, and
 otherwise acts as a blank one. The replay goes on, and exits with 2 even if it then finishes or meets
-a violation. A file that's given by `--log` stops at its first mistake.
+a violation. A file that's given by `--log` stops at its first mistake. A line for `start`, or for a
+step that's already done or held, is such a mistake, whatever its time.
 
 ## Expected steps
 

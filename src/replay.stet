@@ -121,7 +121,7 @@ fn Replay.parse_entry(self, line: [u8], location: Location) -> Entry? {
   if @notation.start is some(origin) and time_text.has(':') {
     clock = parse_clock(time_text)
       else fail Mistake { location, message: not_a_clock_time(time_text) }
-    return @clock_entry(origin, clock, @find_step(name, location), location)
+    return @clock_entry(origin, clock, @unlogged_step(name, location), location)
   }
 
   time = seconds.parse(time_text, max_time) else fail Mistake {
@@ -129,11 +129,14 @@ fn Replay.parse_entry(self, line: [u8], location: Location) -> Entry? {
     message: "`{time_text}` isn't a time such as 65s or 1m5s, in whole seconds from 0 to 10^18",
   }
 
-  Entry { step: @find_step(name, location), time, location }
+  Entry { step: @unlogged_step(name, location), time, location }
 }
 
-fn Replay.find_step(self, name: Str, location: Location) -> Size {
-  @plan.find_step(name) else fail Mistake { location, message: "there's no step named `{name}`" }
+fn Replay.unlogged_step(self, name: Str, location: Location) -> Size {
+  step = @plan.find_step(name)
+    else fail Mistake { location, message: "there's no step named `{name}`" }
+  time = @dispatch.progress.times[step] else @held.get(step)?.time else return step
+  fail Mistake { location, message: "`{name}` already happened at {@moment(time)}" }
 }
 
 fn Replay.clock_entry(
@@ -162,10 +165,6 @@ fn Replay.ties_awaited(self, entry: Entry) -> List<Size>? {
 }
 
 fn Replay.hold(edit self, entry: Entry) {
-  if @held.has(entry.step) {
-    fail Violation { report: @violation_text(entry, :already_done(entry.time)) }
-  }
-
   if forecast.obstacle(@dispatch, entry.step, entry.time) is some(refusal) {
     fail Violation { report: @violation_text(entry, refusal) }
   }
@@ -275,7 +274,7 @@ fn Replay.status(self, row: Row, deadline: Deadline?) -> Text {
 
 fn Replay.explain(self, refusal: Refusal, step: Size) -> Text {
   match refusal {
-    :already_done(time) => "it already happened at {@moment(time)}"
+    :already_done(_) => panic("a line for a logged step is a mistake")
     :in_the_past => "the log has already reached {@moment(@dispatch.progress.now)}"
     :waits_for(steps) => "it waits for {@names(@missing(step, steps))}"
     :too_early => "its window opens at {@upcoming(forecast.windows(@dispatch)[step].earliest)}"

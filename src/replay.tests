@@ -70,12 +70,12 @@ test "a violation says what was broken" {
   expect ending("21 rise") == "rise can't happen at 21s: its window closed at 20s"
   expect ending("21 beacon") == "beacon can't happen at 21s: rise was due by 20s"
   expect ending("15 lock") == "lock can't happen at 15s: it waits for rise"
-  expect ending("12 rise\n13 rise") == "rise can't happen at 13s: it already happened at 12s"
   expect ending("12 rise\n3 beacon") == "beacon can't happen at 3s: the log has already reached 12s"
 }
 
 test "a line that can't be understood is a mistake" {
   expect ending("12 fall") == "mistake: there's no step named `fall`"
+  expect ending("12 rise\n13 rise") == "mistake: `rise` already happened at 12s"
   expect ending(each("rise", "12 rise now")).starts_with("mistake: expected a time and a step")
   expect ending(each("-1", "1.5", "1000000000000000001") + " rise").contains("isn't a time")
 }
@@ -109,9 +109,7 @@ test "a step isn't held if nothing later in that second could make it right" {
   }
 
   expect replay.enter("5 b").contains("is held")
-  expect replay.enter("5 b") fails Violation {
-    report: "log:1: b can't happen at 5s: it already happened at 5s\n",
-  }
+  expect replay.enter("5 b") fails Mistake { message: "`b` already happened at 5s", .. }
 
   replay = begun(tied + "\nstep c\na 1.. after c")
   expect replay.enter("5 b") fails Violation {
@@ -239,8 +237,13 @@ test "a replay stops at just the first line that leaves no valid finish" (seed: 
     var lines = List<(Size, Int)>()
     for step in 0..sample.step_count {
       for time in max(pass.now - 1, 0)..=pass.now + 5 {
-        is_right = pass.pending.has(step) and pass.after(step, time).finishes.is_possible()
         var trial = copy replay
+        if not pass.pending.has(step) {
+          expect trial.accepts(step, time) fails Mistake { .. }
+          continue
+        }
+
+        is_right = pass.after(step, time).finishes.is_possible()
         expect trial.accepts(step, time) == is_right
         if is_right { lines.push((step, time)) }
       }
@@ -397,8 +400,11 @@ fn check_sure_screen(screen: Str, whole: Game, times: [Int?], finishes: [List<In
 
 // Returns what's printed for the line, and whether the replay goes on.
 fn Replay.answer(edit self, step: Size, time: Int) -> (Text, Bool) {
-  (@enter("{time} {model.step_name(step)}"), true) catch Violation(violation) {
-    (violation.report, false)
+  (@enter("{time} {model.step_name(step)}"), true) catch e {
+    match e {
+      Mistake(mistake) => (mistake.message, true)
+      Violation(violation) => (violation.report, false)
+    }
   }
 }
 
@@ -442,7 +448,9 @@ test "lines are accepted, held and refused as if each expect were a step and a g
         (said, goes_on) = trial.answer(step, time)
         (plain_said, plain_goes_on) = plain_trial.answer(step, time)
         expect goes_on == plain_goes_on
-        if not goes_on or plain_said.contains("is held") { expect said == plain_said }
+        if not goes_on or plain_said.contains("is held") or not pass.pending.has(step) {
+          expect said == plain_said
+        }
       }
     }
 
@@ -597,10 +605,10 @@ test "a clock time gets the answer that its seconds would, unless it's before th
         var trial = copy replay, in_seconds = copy replay
         (clock, name) = (clock_of(86_400 + start_time + time), model.step_name(step))
         expect trial.reply("{clock} {name}")
-          == if time < 0 {
+          == if time < 0 and pass.pending.has(step) {
             "mistake: `{clock}` is {-time}s before the start, which was at {clock_of(start_time)}"
           } else {
-            in_seconds.reply("{time} {name}")
+            in_seconds.reply("{max(time, 0)} {name}")
           }
       }
     }
