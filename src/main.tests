@@ -980,6 +980,101 @@ test "a log file stops at a clock time that's a mistake" with scenarios {
   })
 }
 
+test "a clock time is taken in a long sure window" with scenarios {
+  with_tool(() => {
+    write_file("p.proc", "procedure p\nstep a\nexpect e 1s..600m after a\ne ..1500m after start")
+    outcome = run_command("replay p.proc --start 14:00:00", input: "04:00:00 a\n")
+    expect outcome.exit_code == 0
+    expect outcome == run_command("replay p.proc --start 14:00:00", input: "840m a\n")
+  })
+}
+
+test "a clock time is taken in a long sure window, later in a pass" with scenarios {
+  source = """
+    procedure p
+      step z
+      step a
+      a 1s.. after z
+      expect e 1s..600m after a
+      e ..1500m after z
+    """
+
+  stdout = """
+    14:00:00 start
+      z  14:00:00..  ready
+      a  14:00:01..  waits for z
+      e  14:00:02..  waits for a
+
+    02:00:00 z
+      a  02:00:01..17:00:00     ready
+      e  02:00:02..03:00:00+1d  waits for a
+      next deadline: a by 17:00:00
+
+    16:00:00 a
+      e  16:00:01..02:00:00  expected
+      next deadline: e by 02:00:00
+
+    01:00:00 e
+
+    Finished at 01:00:00, with every constraint met.
+
+    """
+
+  with_tool(() => {
+    write_file("p.proc", source)
+    expect run_command("replay p.proc --start 14:00:00", input: "720m z\n16:00:00 a\n01:00:00 e\n")
+      == CommandResult { stdout }
+  })
+}
+
+test "a clock time is taken before a deadline that's over a day away" with scenarios {
+  stdout = """
+    01:00:00 start
+      a  01:00:00..02:00:00+1d  ready
+      next deadline: a by 02:00:00+1d
+
+    14:00:00 a
+
+    Finished at 14:00:00, with every constraint met.
+
+    """
+
+  with_tool(() => {
+    write_file("p.proc", "procedure p\n  step a\n  a 0s..1500m after start\n")
+    expect run_command("replay p.proc --start 01:00:00", input: "14:00:00 a\n")
+      == CommandResult { stdout }
+  })
+}
+
+test "with no deadline, a clock time that's over 12 hours off is to be logged in seconds"
+    with scenarios {
+  source = "procedure p\nstep rise\nstep set\nrise 30s..40s after start\nset 60s.. after rise\n"
+  log = "01:00:34 rise\n14:00:00 set\n780m set\n"
+  stdout = """
+    01:00:00 start
+      rise  01:00:30..01:00:40  ready
+      set   01:01:30..          waits for rise
+      next deadline: rise by 01:00:40
+
+    01:00:34 rise
+      set  01:01:34..  ready
+
+    14:00:00 set
+
+    Finished at 14:00:00, with every constraint met.
+
+    """
+
+  stderr = "timeline: standard input:2: `14:00:00` is 39600s before the start,"
+    + " which was at 01:00:00: a later time can be logged in seconds\n"
+
+  with_tool(() => {
+    write_file("p.proc", source)
+    expect run_command("replay p.proc --start 01:00:00", input: log)
+      == CommandResult { exit_code: 2, stdout, stderr }
+  })
+}
+
 test "without --start, a clock time in a log is a mistake" with scenarios {
   stdout = """
     0s start
