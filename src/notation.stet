@@ -58,10 +58,10 @@ pub fn elapsed(start: ClockTime, clock: ClockTime, now: Int, opens: Int, due: In
   // At that moment, the clock shows the time that was logged.
   claim (start + result - clock) % day == 0
 
-  // A time when the step can be done is read as itself, unless another such time looks the same.
+  // A time from the opening to the deadline, however far, is read as the first one that looks so.
   claim every time: Int {
-    if opens <= time and (start + time - clock) % day == 0 and due is some(end) {
-      if time <= end < opens + day { result == time }
+    if due is some(end) and opens <= time <= end and (start + time - clock) % day == 0 {
+      opens <= result <= time
     }
   }
 

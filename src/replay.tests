@@ -618,6 +618,77 @@ test "a clock time gets the answer that its seconds would, unless it's before th
   }
 }
 
+fn stretched(whole: Game, unit: Int) -> Game {
+  gaps = whole.sample.gaps.map(gap => {
+    (earliest, latest) = (gap.earliest.map(end => end * unit), gap.latest.map(end => end * unit))
+    model.SampleGap { ..gap, earliest, latest }
+  })
+
+  Game { sample: model.Sample { ..whole.sample, gaps }, expected: gaps[..whole.expected.size] }
+}
+
+data Offer { opens: Int, due: Int, is_ready: Bool = false }
+
+// Reads an answer in seconds that has a deadline. One that holds a step leaves only its second.
+fn offer_in(answer: Str, name: Str) -> Offer {
+  rows = words_of(answer)
+  if answer.contains("is held") {
+    return Offer { opens: first_time(rows[0][0]), due: first_time(rows[0][0]) }
+  }
+
+  row = rows.first_where(words => words.first() == name) else panic("the step has a row")
+  footer = rows.first_where(words => words.first() == "next") else panic("there's a deadline")
+  Offer { opens: first_time(row[1]), due: first_time(footer[4]), is_ready: row[2] != "waits" }
+}
+
+fn first_time(range: Str) -> Int {
+  seconds.parse_range(range, max_time)?.earliest else panic("it has a first time")
+}
+
+// These passes last for up to ten days. Any right line may come, so some screens are at risk.
+test "a clock time goes by the screen, then by the plain one, and then by the latest line" (
+  seed: u64,
+) {
+  var rng = random.new(seed)
+  (small, unit, origin) = (Game(edit rng), 3600 * (3 + rng.below(28)), rng.below(86_400))
+  whole = stretched(small, unit)
+  var replay = begun_at(origin, whole.text()), pass = Pass(small.sample)
+  var twins = [begun(whole.text()), begun(whole.sample.text())]
+  var answers = twins.map(twin => twin.opening())
+  while rng.choice(pass.right_lines(game.last_second)) is some((next, next_time)) {
+    for step in pass.pending {
+      name = model.step_name(step)
+      offers = answers.map(answer => offer_in(answer, name))
+      edges = offers.flat_map(offer => [offer.opens - 1, offer.opens, offer.due, offer.due + 1])
+      for time in edges + [offers[0].opens + rng.below(86_400)] {
+        var trial = copy replay, in_seconds = copy replay
+        said = trial.reply("{clock_of(86_400 + origin + time)} {name}")
+        if offers[0].is_ready and offers[0].opens <= time <= offers[0].due {
+          expect trial.dispatch.progress.is_done(step)
+        }
+
+        alike = List.filled_by(13, day => time.floor_mod(86_400) + (11 - day) * 86_400)
+        meant = offers
+            .filter_map(offer => alike.filter(at => offer.opens <= at <= offer.due).min())
+            .first()
+          else alike.min_by(at => (at - pass.now * unit).abs())
+          else panic("there are 13")
+        if meant < 0 {
+          expect said.contains("{-meant}s before the start") and said.ends_with("in seconds")
+        } else {
+          expect said == in_seconds.reply("{meant} {name}")
+          expect trial.dispatch.progress == in_seconds.dispatch.progress
+          expect trial.held == in_seconds.held
+        }
+      }
+    }
+
+    pass = pass.after(next, next_time)
+    expect replay.accepts(next, next_time * unit)
+    for index, edit twin in twins { answers[index] = twin.answer(next, next_time * unit).0 }
+  }
+}
+
 test "a clock time is taken on the day when its step can be done" {
   time = each(13 * 3600, 86_399, 86_400, 999_999_999)
   gap = each("{time}", "{time}..", "{time - 40_000}..{time}")
