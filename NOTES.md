@@ -1,15 +1,9 @@
 # Notes
 
 ## Open questions
-- Which day is a logged clock time on? The ticket doesn't say, and a pass may cross midnight. I take
-  the day that puts it between its window's opening and the next deadline, or else nearest to the
-  latest line, and the later day in a tie. With no deadline less than a day after the opening, only
-  the window's first 12 hours count, and a later time has to be logged in seconds. So `00:00:04` is
-  34s after a start at `23:59:30`, and `23:59:50` is before a start at `00:00:10`.
-- How should a window that's a day or more away be shown? A bare clock time would offer a time that
-  breaks rules 1 and 3. So a window's end, `ready from` or next deadline that's 24 hours or more after
-  its screen's heading, or after `start` in a table, says how many midnights away it is, as in
-  `14:02:30+1d`. No other time does, and a log can't.
+- With no deadline, which window's first 12 hours count for a clock time? That limit was to stay, so I
+  try the plain window first, and then the sure one on the screen. With a deadline it's the reverse.
+  The order only matters if the sure window opens 12 hours or more after the plain one.
 
 ## Rules that must always hold
 1. If I do an enabled step inside its window, without passing another step's deadline, I can still
@@ -31,10 +25,13 @@
    picks in its ranges.
 10. I'm told "can't be guaranteed" or "at risk" exactly when the pass isn't sure. The rows of that
     cycle close and total more than zero, and their lines are enough to cause the trouble.
-11. Replay accepts, holds and refuses lines as if each `expect` were a plain step and gap.
+11. Replay accepts, holds and refuses lines as if each `expect` were a plain step and gap. Only the
+    day of a clock time goes by the screen.
 12. A procedure with no expected step pays nothing for them, in its table, its replay or its speed.
 13. Without `--start`, every answer is in seconds, and a clock time in a log is a mistake.
 14. A log in seconds is accepted, held or refused at the same lines with `--start` as without it.
+15. While the screen has a next deadline, no clock time that it offers for a ready step is refused,
+    short of the 10^18 seconds that a log can reach.
 
 ## Other rules
 - Lines end with LF or CR LF. A carriage return in the middle of a line is a mistake.
@@ -63,4 +60,8 @@
 - A log may stop before the pass is finished, which exits with 0.
 - With `--start`, a logged time is shown as a clock time, however it was written. One that's after the
   start but before the latest line is a violation, as it is in seconds.
+- While a step is held, the next deadline is its second, so a clock time is taken nearest to that. Of
+  two days that are equally near the latest line, the later is taken.
+- Only a window's end, `ready from` or next deadline says `+1d`. Its 24 hours count from its screen's
+  heading, or from `start` in a table. A logged time never says it, and a log can't.
 - Contradictions and violations go to standard output, and mistakes in the input to standard error.

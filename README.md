@@ -152,11 +152,15 @@ from `start` or both, so `14:02:12 sweep` and `12s sweep` get the same answer:
 A clock time that's malformed or from before the start is a mistake in that line, and so is any clock
 time without `--start`.
 
-A pass may cross midnight, as the window `23:59:50..00:00:10` does. A logged clock time is taken on the
-day that puts it between its window's opening and the next deadline, or else nearest to the latest
-line. If no deadline comes less than a day after the opening, only the window's first 12 hours count,
-so log a later time in seconds. A window or deadline that's 24 hours or more away says how many
-midnights come first, as in `14:02:30+1d`.
+A pass may cross midnight, as the window `23:59:50..00:00:10` does. A window or deadline that's 24 hours
+or more away says how many midnights come first, as in `14:02:30+1d`. A logged time has no day:
+- If there's a next deadline, however far, a clock time is taken at its first moment from its window's
+  opening to that deadline, as the screen shows them. If there's no such moment, the plain window and
+  deadline are tried likewise, and then the day that's nearest to the latest line.
+- With no deadline, only a window's first 12 hours count. The plain window is tried, then the screen's,
+  and then the day that's nearest to the latest line.
+
+Log any later time in seconds.
 
 ## What's proved, and what isn't
 
@@ -181,6 +185,7 @@ as a plain step and gap, so they don't cover its printed table or its sure windo
   first of the remaining windows closes.
 - Timing is only called contradictory if no schedule meets it.
 - A log line that's refused as a mistake leaves the pass as it was, with its clock and held steps.
+  A line for a step that's done or held is always refused so, and `start` is done from the outset.
 
 With expected steps, the compiler first works out all the gaps that keep a pass sure, and then reduces
 them to a table or a screen. Given the limits and the satellite's ranges, these are proved of those
@@ -192,14 +197,12 @@ gaps, before they're reduced:
   breaks a gap or lies outside a window.
 
 These are proved of the moment that a logged clock time is taken for, given the latest line's time,
-the window's opening and the next deadline. Finding those is only tested. They're found as if each
-`expect` were a plain step and gap, so they may not be the ones on a sure screen, and a clock time
-over 12 hours into a sure window may be refused. Log that one in seconds.
+and the window's opening and the next deadline, both on the screen and plain. Finding those is only
+tested.
 - The clock shows that time at that moment.
-- A time from the opening to the deadline is taken for itself, if they're less than a day apart. With
-  no deadline, so is one in the window's first 12 hours.
-- With a deadline in the next 12 hours, no time less than 12 hours from the latest line is put on
-  another day.
+- With a deadline, it's the first such moment from the screen's opening to its deadline. Failing that
+  it's the first between the plain ones, and failing that it's within 12 hours of the latest line.
+- With no deadline, the same goes for the first 12 hours of the plain window, and then of the screen's.
 
 These are checked on every call, which crashes if one is false:
 - A reported cycle closes, and its seconds add up to a conflict.
@@ -238,8 +241,9 @@ examples.
 With `--start`, that a log in seconds gets the same answers with each moment on the clock, and that a
 clock time is answered as its seconds would be, are tested by comparing the program with itself, on
 random passes around midnight. Reading and writing `HH:MM:SS` are tested on every second of the day.
-Tables by the clock, and passes of more than 12 hours, are tested on examples. That a clock time from
-before the start is a mistake is only tested.
+That a time which the screen offers is accepted, and on which day, are tested on random passes of up to
+ten days. Tables by the clock, and long passes with no deadline, are tested on examples. That a clock
+time from before the start is a mistake is only tested.
 
 The wording of mistakes and violations, line endings and the command line are tested on examples.
 

@@ -957,7 +957,8 @@ test "a clock time that's malformed or before the start is a mistake" with scena
 
     """
 
-  stderr = "timeline: standard input:1: `14:01:50` is 10s before the start, which was at 14:02:00\n"
+  stderr = "timeline: standard input:1: `14:01:50` is 10s before the start, which was at 14:02:00:"
+    + " a later time can be logged in seconds\n"
     + "timeline: standard input:3: `14:02:61` isn't a clock time such as 14:02:30,"
     + " from 00:00:00 to 23:59:59\n"
 

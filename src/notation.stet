@@ -50,40 +50,51 @@ pub fn Notation.window(self, range: Range, now: Int) -> Text {
   range.text_with(end => @upcoming(end, now))
 }
 
+// From a step's window's opening to the next deadline.
+pub data Span { opens: Int, due: Int? }
+
+// With no deadline, only 12 hours count, or a time from just before the start would be tomorrow's.
+spec fn Span.has(self, time: Int) -> Bool { @opens <= time <= (@due else (@opens + 12 * 60 * 60)) }
+
+spec fn reads(start: ClockTime, time: Int, clock: ClockTime) -> Bool {
+  (start + time - clock) % day == 0
+}
+
 // Returns the seconds from `start` that a logged clock time stands for, which may be negative. It
-// has no date, so it's taken to be from `opens` to `due` if it can be, and otherwise nearest `now`.
-pub fn elapsed(start: ClockTime, clock: ClockTime, now: Int, opens: Int, due: Int?) -> Int {
-  require now <= opens
+// has no date, so it's taken in the `shown` or `plain` span if it can be, and else nearest `now`.
+pub fn elapsed(start: ClockTime, clock: ClockTime, now: Int, shown: Span, plain: Span) -> Int {
+  require now <= shown.opens, now <= plain.opens
 
   // At that moment, the clock shows the time that was logged.
-  claim (start + result - clock) % day == 0
+  claim reads(start, result, clock)
 
-  // A time from the opening to the deadline, however far, is read as the first one that looks so.
+  // A time that the screen offers is read as the first such, however far the deadline is. With no
+  // deadline, the plain span goes first.
   claim every time: Int {
-    if due is some(end) and opens <= time <= end and (start + time - clock) % day == 0 {
-      opens <= result <= time
+    if shown.has(time) and reads(start, time, clock) {
+      (shown.has(result) and result <= time) or (shown.due is none and plain.has(result))
     }
   }
 
-  // With a deadline in the next 12 hours, no time within 12 hours of now is put on another day.
+  // The same goes for the plain span, but with a deadline, the screen goes first.
   claim every time: Int {
-    if due is some(end) and end <= now + half_day and (start + time - clock) % day == 0 {
-      if now - half_day < time <= now + half_day { result == time }
+    if plain.has(time) and reads(start, time, clock) {
+      (plain.has(result) and result <= time) or (shown.due is not none and shown.has(result))
     }
   }
 
-  // With no deadline, the window's first 12 hours are read as themselves, and nothing is put later.
-  claim if due is none { result <= opens + half_day }
-  claim every time: Int {
-    if due is none and (start + time - clock) % day == 0 {
-      if opens <= time <= opens + half_day { result == time }
-    }
-  }
+  // Any other time is within 12 hours of now.
+  claim shown.has(result) or plain.has(result) or now - half_day < result <= now + half_day
 
-  // A span of a whole day would take in every clock time, even one from just before the start.
-  last = if due is some(end) and end - opens < day { end } else { opens + half_day }
-  in_span = next_reading(start, clock, opens)
-  if in_span <= last { in_span } else { next_reading(start, clock, now - half_day + 1) }
+  (first, second) = if shown.due is none { (plain, shown) } else { (shown, plain) }
+  first.reading(start, clock)
+    else second.reading(start, clock)
+    else next_reading(start, clock, now - half_day + 1)
+}
+
+fn Span.reading(self, start: ClockTime, clock: ClockTime) -> Int? {
+  time = next_reading(start, clock, @opens)
+  if time <= (@due else (@opens + half_day)) { time } else { none }
 }
 
 // Returns the first moment, at or after `from`, when the clock reads `clock`.

@@ -5,7 +5,7 @@ import ./dispatch { Deadline, Dispatch, Refusal }
 import ./forecast { Window }
 import ./guarantee { Guarantee }
 import ./links
-import ./notation { ClockTime, Notation, elapsed, not_a_clock_time, parse_clock }
+import ./notation { ClockTime, Notation, Span, elapsed, not_a_clock_time, parse_clock }
 import ./outlook { Outlook }
 import ./plan { Plan }
 import ./seconds { Range }
@@ -22,12 +22,15 @@ data Entry { step: Size, time: Int, location: Location }
 // What a screen says about one step. It can't be next until its first chance.
 data Row { step: Size, window: Window, first_chance: Int, awaited: List<Size> }
 
+data Screen { rows: List<Row> = [], deadline: Deadline? = none, is_at_risk: Bool = false }
+
 pub type Replay {
   plan: Plan,
   dispatch: Dispatch,
   order: List<Size>,
   notation: Notation,
   outlook: Outlook?,  // Only screens use it, and only while some expected step is still to come.
+  screen: Screen = Screen {},  // The latest, which says what day a clock time is on.
 
   // A log may list one second's steps in any order, so these are kept until their turn comes.
   held: Map<Size, Entry> = Map(),
@@ -43,16 +46,19 @@ pub fn Replay.new(take plan: Plan, take table: Table, notation: Notation = Notat
     Outlook(table.distances, plan.expectations)
   }
 
-  Replay {
+  var replay = Replay {
     plan,
     outlook,
     notation,
     order: table_report.step_order(table),
     dispatch: Dispatch(table),
   }
+
+  replay.screen = replay.next_screen()
+  replay
 }
 
-pub fn Replay.opening(self) -> Text { @heading(start) + @screen() }
+pub fn Replay.opening(self) -> Text { @heading(start) + @screen_text() }
 
 // Takes a line such as "1m5s lock", and returns what to print for it.
 pub fn Replay.follow(edit self, line: [u8], location: Location) -> Text {
@@ -88,7 +94,8 @@ pub fn Replay.follow(edit self, line: [u8], location: Location) -> Text {
   }
 
   @update_outlook()
-  output + @screen()
+  @screen = @next_screen()
+  output + @screen_text()
 }
 
 fn Replay.update_outlook(edit self) {
@@ -147,15 +154,24 @@ fn Replay.clock_entry(
   location: Location,
 ) -> Entry {
   now = @first_held()?.time else @dispatch.progress.now
-  opens = max(now, forecast.earliest(@dispatch, step))
-  time = elapsed(origin, clock, now, opens, @next_deadline()?.time)
+  plain = Span { opens: max(now, forecast.earliest(@dispatch, step)), due: @next_deadline()?.time }
+
+  // A held step leaves only its own second, whatever the screen before it offered.
+  shown = if @held.is_empty() { @screen.span(step) } else { plain }
+  time = elapsed(origin, clock, now, shown, plain)
   if 0 <= time <= max_time { return Entry { step, time, location } }
 
   problem = if time < 0 { "{-time}s before" } else { "more than 10^18 seconds after" }
+  advice = if time < 0 { ": a later time can be logged in seconds" } else { "" }
   fail Mistake {
     location,
-    message: "`{@moment(time)}` is {problem} the start, which was at {@moment(0)}",
+    message: "`{@moment(time)}` is {problem} the start, which was at {@moment(0)}{advice}",
   }
+}
+
+fn Screen.span(self, step: Size) -> Span {
+  row = @rows.first_where(each => each.step == step) else panic("each unlogged step has a row")
+  Span { opens: row.window.earliest, due: @deadline?.time }
 }
 
 // Returns the steps that the entry waits for, if they may all share its second.
@@ -203,13 +219,13 @@ fn Replay.heading(self, step: Size) -> Text {
 }
 
 // Shows what remains after every line so far, including those that are held.
-fn Replay.screen(self) -> Text {
-  outlook = @outlook else return @plain_screen() + "\n"
-  if outlook.guarantee() is some(sure) { return @sure_screen(sure) + "\n" }
-  @plain_screen() + "  at risk: finishing depends on the satellite\n\n"
+fn Replay.next_screen(self) -> Screen {
+  outlook = @outlook else return @plain_screen()
+  if outlook.guarantee() is some(sure) { return @sure_screen(sure) }
+  Screen { ..@plain_screen(), is_at_risk: true }
 }
 
-fn Replay.plain_screen(self) -> Text {
+fn Replay.plain_screen(self) -> Screen {
   windows = forecast.windows_with(@dispatch, @held.keys())
   rows = @unlogged().map(step => {
     Row {
@@ -220,10 +236,10 @@ fn Replay.plain_screen(self) -> Text {
     }
   })
 
-  @screen_text(rows, @next_deadline())
+  Screen { rows, deadline: @next_deadline() }
 }
 
-fn Replay.sure_screen(self, sure: Guarantee) -> Text {
+fn Replay.sure_screen(self, sure: Guarantee) -> Screen {
   (windows, first_chances) = (sure_forecast.windows(sure), sure_forecast.first_chances(sure))
   plain = @dispatch.table.distances
   pending = @unlogged()
@@ -239,15 +255,17 @@ fn Replay.sure_screen(self, sure: Guarantee) -> Text {
     deadline = Deadline { step, time }
   }
 
-  @screen_text(rows, deadline)
+  Screen { rows, deadline }
 }
 
-fn Replay.screen_text(self, rows: [Row], deadline: Deadline?) -> Text {
+fn Replay.screen_text(self) -> Text {
+  Screen { rows, deadline, is_at_risk } = @screen
   lines: List<List<Text>> =
     rows.map(row => ["  {@plan.steps[row.step]}", @window_text(row.window), @status(row, deadline)])
   footer =
     deadline.map(next => "  next deadline: {@plan.steps[next.step]} by {@upcoming(next.time)}\n")
-  unicode.format_table(lines, []) + (footer else "")
+  warning = if is_at_risk { "  at risk: finishing depends on the satellite\n" } else { "" }
+  unicode.format_table(lines, []) + (footer else "") + warning + "\n"
 }
 
 // Whatever a held step waits for is due in this second, and no deadline can be sooner.

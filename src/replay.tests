@@ -591,6 +591,8 @@ test "a line for start or for a logged step leaves the pass as it was, whatever 
   expect replay.closing().starts_with("Finished")
 }
 
+const advice = ": a later time can be logged in seconds"
+
 // Midnight comes a little before the start, or during the pass.
 test "a clock time gets the answer that its seconds would, unless it's before the start" (
   seed: u64,
@@ -607,6 +609,7 @@ test "a clock time gets the answer that its seconds would, unless it's before th
         expect trial.reply("{clock} {name}")
           == if time < 0 and pass.pending.has(step) {
             "mistake: `{clock}` is {-time}s before the start, which was at {clock_of(start_time)}"
+              + advice
           } else {
             in_seconds.reply("{max(time, 0)} {name}")
           }
@@ -697,16 +700,37 @@ test "a clock time is taken on the day when its step can be done" {
   expect replay.dispatch.progress.now == time
 }
 
-test "a window with no end in sight doesn't make tomorrow of a time before the start" {
-  var replay = begun_at(10, "procedure p\nstep a\n" + each("", "a ..1440m after start"))
+test "a window with no deadline doesn't make tomorrow of a time before the start" {
+  var replay = begun_at(10, "procedure p\nstep a")
   expect replay.reply("23:59:50 a")
-    == "mistake: `23:59:50` is 20s before the start, which was at 00:00:10"
+    == "mistake: `23:59:50` is 20s before the start, which was at 00:00:10{advice}"
   expect replay.reply("12:00:11 a").starts_with("mistake: `12:00:11` is 43199s before")
   expect replay.reply("12:00:10 a") == "12:00:10 a\n\n"
 }
 
+test "a deadline that's a day away takes in every clock time, at its first moment" {
+  (clock, time) = each(("23:59:50", 86_380), ("12:00:11", 43_201), ("00:00:10", 0))
+  var replay = begun_at(10, "procedure p\nstep a\na ..1440m after start")
+  _ = replay.enter("{clock} a")
+  expect replay.dispatch.progress.now == time
+}
+
+test "with no deadline, the first 12 hours count, of the plain window and then the sure one" {
+  var replay = begun_at(0, "procedure p\nstep a\nexpect e 1m..999m after a\ne 601m.. after start")
+  expect replay.opening().contains("a  10:00:00..  ready")
+  expect replay.reply("22:00:01 a").ends_with(advice)
+  hours = each(0, 13, 22)
+  _ = replay.enter("{clock_of(hours * 3600)} a")
+  expect replay.dispatch.progress.now == hours * 3600
+
+  replay = begun_at(0, "procedure p\nstep a\nexpect e 1m..1300m after a\ne 1201m.. after start")
+  expect replay.opening().contains("a  20:00:00..  ready")
+  _ = replay.enter("05:00:00 a")
+  expect replay.dispatch.progress.now == 5 * 3600
+}
+
 test "a clock time is taken on the day of a held step" {
-  var replay = begun_at(0, tied_chain)
+  var replay = begun_at(0, tied_chain + each("", "\na ..999999 after start"))
   expect replay.enter("864005 b").starts_with("00:00:05 b is held")
   expect replay.enter("00:00:05 a").starts_with("00:00:05 a\n00:00:05 b\n")
   expect replay.dispatch.progress.now == 864_005
