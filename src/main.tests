@@ -166,6 +166,14 @@ test "a comment doesn't hide the lines after a lone carriage return" with scenar
   })
 }
 
+test "a comment doesn't hide a gap after a line separator" with scenarios {
+  with_tool(() => {
+    write_file("p.proc", "procedure p\n  step a\n  # note\u{2028}  a 5s..9s after start\n")
+    expect run_command("compile p.proc")
+      == bad_input("p.proc:3: a line ends with U+2028 (line separator): use LF or CR LF")
+  })
+}
+
 type LineEnd = lf | cr_lf | cr
 
 // Gives each line a comment, and one of the endings, in turn.
