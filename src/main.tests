@@ -174,18 +174,21 @@ test "a comment doesn't hide a gap after a line separator" with scenarios {
   })
 }
 
-type LineEnd = lf | cr_lf | cr
+table LineEnd | text: Str  | complaint: Str {
+  lf          | "\n"       | ""
+  cr_lf       | "\r\n"     | ""
+  cr          | "\r"       | "carriage return"
+  next_line   | "\u{85}"   | "U+0085"
+  line        | "\u{2028}" | "U+2028"
+  paragraph   | "\u{2029}" | "U+2029"
+}
 
 // Gives each line a comment, and one of the endings, in turn.
 fn with_endings(text: Str, endings: [LineEnd]) -> Text {
   var changed = ""
   for index, line in text.lines() {
     changed.add("{line}  # A comment.")
-    changed.add(match endings[index % endings.size] {
-      :lf => "\n"
-      :cr_lf => "\r\n"
-      :cr => "\r"
-    })
+    changed.add(endings[index % endings.size].text)
   }
 
   changed
@@ -202,7 +205,23 @@ test "however lines end, each is read or the input is refused" (endings: [LineEn
       run_command("replay mixed", input: log),
       run_command("replay plain", input: with_endings(log, endings)),
     ] {
-      expect outcome == expected or (endings.has(:cr) and outcome.exit_code == 2)
+      expect outcome == expected
+        or (outcome.exit_code == 2
+          and endings.any(end => end.complaint != "" and outcome.stderr.contains(end.complaint)))
+    }
+  })
+}
+
+test "a Unicode line break is a mistake anywhere in a line of a procedure or a log" with scenarios {
+  end = each(LineEnd.next_line, LineEnd.line, LineEnd.paragraph)
+  (command, line) =
+    each(("compile f", "procedure p # A"), ("replay pass library --log f", "12 rise # A"))
+  with_tool(() => {
+    for at in 0..=line.size {
+      write_file("f", "\n{line[..at]}{end.text}{line[at..]}\n")
+      outcome = run_command(command)
+      expect outcome.exit_code == 2
+      expect outcome.stderr.starts_with("timeline: f:2: a line ends with {end.complaint}")
     }
   })
 }
@@ -414,6 +433,7 @@ fn garbled_lines(time: Int, step: Str) -> List<List<u8>> {
     "{time}",
     "{time} {step} now",
     "{time} {step} # A comment.\r{time} {step}",
+    "{time} {step} # A comment.\u{2028}",
   ]
 
   lines.map(line => copy line.bytes) + [concat(["{time} {step} # ", [u8(0xff)]])]
