@@ -34,7 +34,8 @@
     short of the 10^18 seconds that a log can reach.
 
 ## Other rules
-- Lines end with LF or CR LF. A carriage return in the middle of a line is a mistake.
+- Lines end with LF or CR LF. A carriage return in the middle of a line is a mistake, and so is U+0085,
+  U+2028 or U+2029 anywhere in one, even in a comment. That goes for procedures and logs.
 - A name has letters from a to z in either case, digits, `_` and `-`. It can't be `start`, and a
   procedure uses it for only one step or inclusion.
 - A gap may name a step that's declared below it, or one at any depth of inclusion, but not one of
