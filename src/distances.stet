@@ -186,6 +186,7 @@ fn Distances.add(edit self, bound: Bound) {
 
   spec before = @rows
   onward = copy @rows[bound.to]
+  nearer = nearer_steps(@rows[bound.from], bound.most, onward)
   for from in 0..@step_count {
     invariant is_square(@rows, @step_count)
     invariant every later in from..@step_count { @rows[later] == before[later] }
@@ -196,7 +197,7 @@ fn Distances.add(edit self, bound: Bound) {
     approach = @rows[from][bound.from] else continue
     arrival = approach + bound.most
     if @rows[from][bound.to] is some(known) and known <= arrival { continue }
-    shorten_row(edit @rows[from], arrival, onward)
+    shorten_row(edit @rows[from], arrival, onward, nearer)
   }
 
   if bound.gives_order() { @order.add(bound.from, bound.to) }
@@ -210,13 +211,37 @@ spec fn with_bound(rows: [Row], bound: Bound, from: Int, to: Int) -> Int? {
   shorter(rows[from][to], joined(arrival, rows[bound.to][to]))
 }
 
-fn shorten_row(edit row: [Int?], arrival: Int, onward: [Int?]) {
+// Returns the steps that a bound brings nearer to its first step. It can't bring any other nearer
+// to anything, so a bound that changes little costs little.
+fn nearer_steps(row: [Int?], most: Int, onward: [Int?]) -> List<Size> {
   require row.size == onward.size
+  claim every to in result { to < row.size }
   claim every to in 0..row.size {
-    row[to] == shorter((old row)[to], joined(arrival, onward[to]))
+    result.has(to) or is_within(row[to], joined(most, onward[to]))
   }
 
+  var steps = List<Size>()
   for to in 0..row.size {
+    rest = onward[to] else continue
+    if row[to] is some(known) and known <= most + rest { continue }
+    steps.push(to)
+  }
+
+  steps
+}
+
+fn shorten_row(edit row: [Int?], arrival: Int, onward: [Int?], steps: [Size]) {
+  require row.size == onward.size
+  claim every to in 0..row.size {
+    row[to]
+      == if steps.has(to) {
+        shorter((old row)[to], joined(arrival, onward[to]))
+      } else {
+        (old row)[to]
+      }
+  }
+
+  for to in steps {
     rest = onward[to] else continue
     if row[to] is some(known) and known <= arrival + rest { continue }
     row[to] = arrival + rest

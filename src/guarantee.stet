@@ -120,36 +120,66 @@ fn Search.settle(edit self) -> List<Lateness> {
     }
   }
 
-  all = copy @expectations
   @allow_for_early_steps()
-
-  // Deadlines travel back in time, so beginning with the last step takes the fewest rounds.
-  last_first = all.sorted_by(each => -@distances.earliest(each.step))
   loop {
+    invariant loses_nothing(old @distances, @distances, @expectations)
+
+    if settled_latenesses(@distances, @expectations) is some(settled) { return settled }
+    @allow_for_late_steps()
+  }
+}
+
+// Returns none if any of them calls for a new bound.
+fn settled_latenesses(distances: Distances, all: [Expectation]) -> List<Lateness>? {
+  proved require are_among(all, distances.step_count)
+  claim if result is some(found) {
+    found.size == all.size and every index, lateness in found {
+      lateness.late == all[index]
+        and allows_for_late(distances, all, lateness)
+        and lateness.is_sound(distances, all)
+    }
+  }
+
+  var settled = List<Lateness>()
+  for late in all {
+    lateness = Lateness(distances, all, late)
+    if not late_bounds(distances, all, lateness).is_empty() { return none }
+    settled.push(lateness)
+  }
+
+  settled
+}
+
+// Deadlines travel back in time. So, as in Morris's cubic algorithm, a step is put off until after
+// each one whose anchor it delays by being late. In another order, each could take its own round.
+fn Search.allow_for_late_steps(edit self) {
+  proved require every early in @expectations { allows_for_early(@distances, early) }
+  claim @expectations == old @expectations
+  claim if fails { is_hopeless(old @distances, @expectations) }
+  claim if succeeds { loses_nothing(old @distances, @distances, @expectations) }
+  claim if succeeds {
+    every early in @expectations { allows_for_early(@distances, early) }
+  }
+
+  all = copy @expectations
+  var untried = all.sorted_by(each => -@distances.earliest(each.step))
+  var stack = List<Expectation>()
+  while not (stack.is_empty() and untried.is_empty()) {
     invariant loses_nothing(old @distances, @distances, all)
+    invariant every each in untried { all.has(each) }
+    invariant every each in stack { all.has(each) }
 
-    var settled = List<Lateness>()
-    for index, late in last_first {
-      invariant settled.size <= index
-      invariant if settled.size == index {
-        every done, lateness in settled {
-          lateness.late == last_first[done]
-            and allows_for_late(@distances, all, lateness)
-            and lateness.is_sound(@distances, all)
-        }
-      }
-
-      lateness = Lateness(@distances, all, late)
-      news = late_bounds(@distances, all, lateness)
-      if news.is_empty() {
-        settled.push(lateness)
-      } else {
-        @add_late_bounds(lateness, news)
-        @allow_for_early_steps()
-      }
+    late = stack.pop() else untried.remove(0)
+    lateness = Lateness(@distances, all, late)
+    if lateness.find_delayed(untried) is some(position) {
+      stack.append([late, untried.remove(position)])
+      continue
     }
 
-    if settled.size == all.size { return settled }
+    news = late_bounds(@distances, all, lateness)
+    if news.is_empty() { continue }
+    @add_late_bounds(lateness, news)
+    @allow_for_early_steps()
   }
 }
 
@@ -162,6 +192,7 @@ fn Search.allow_for_early_steps(edit self) {
   }
 
   all = copy @expectations
+  is_mine = my_steps(@distances.step_count, all)
   loop {
     invariant loses_nothing(old @distances, @distances, all)
 
@@ -171,7 +202,7 @@ fn Search.allow_for_early_steps(edit self) {
         every done in all[..index] { allows_for_early(@distances, done) }
       }
 
-      news = early_bounds(@distances, all, early)
+      news = early_bounds(@distances, all, is_mine, early)
       if news.is_empty() { continue }
       @add_early_bounds(early, news)
       is_settled = false
@@ -183,15 +214,23 @@ fn Search.allow_for_early_steps(edit self) {
 
 // Whatever has to come before an expected step can't wait to see it, so it has to be in time for
 // the satellite's first chance.
-fn early_bounds(distances: Distances, all: [Expectation], early: Expectation) -> List<Bound> {
+fn early_bounds(
+  distances: Distances,
+  all: [Expectation],
+  is_mine: [Bool],
+  early: Expectation,
+) -> List<Bound> {
   proved require are_among(all, distances.step_count), all.has(early)
+  proved require is_mine == my_steps(distances.step_count, all)
   claim if result.is_empty() { allows_for_early(distances, early) }
   claim every bound in result { is_needed(bound, distances, all) }
 
   var found = List<Bound>()
   for step in 0..distances.step_count {
     most = distances.between(early.step, step) else continue
-    if most < 0 or is_due_before(distances, all, step, early) {
+
+    // I could answer an expected step in its second, but not if the gaps put my step first.
+    if most < 0 or (is_mine[step] and distances.order.is_after(early.step, step)) {
       prove every plays: List<List<Int>> {
         every play in plays {
           if wins(plays, distances, all) { play[step] <= play[early.anchor] + early.least + most }
@@ -205,9 +244,15 @@ fn early_bounds(distances: Distances, all: [Expectation], early: Expectation) ->
   distances.tightest_first(found)
 }
 
-// I could answer an expected step in its second, but not if the gaps put my step first.
-fn is_due_before(distances: Distances, all: [Expectation], step: Size, early: Expectation) -> Bool {
-  distances.order.is_after(early.step, step) and not all.any(each => each.step == step)
+fn my_steps(step_count: Size, all: [Expectation]) -> List<Bool> {
+  claim result.size == step_count
+  claim every step in 0..step_count {
+    result[step] == every each in all { each.step != step }
+  }
+
+  var is_mine = List.filled(step_count, true)
+  for each in all { is_mine[each.step] = false }
+  is_mine
 }
 
 // Until an expected step comes, it may yet come at its latest. So each other step either allows

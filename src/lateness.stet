@@ -24,30 +24,33 @@ pub fn Lateness.new(distances: Distances, all: [Expectation], late: Expectation)
 
   lateness.spread(distances, late.step, -late.most, none)
 
-  // If another expected step has to follow the anchor, it has to do so even if it's early.
+  // As in Dijkstra's algorithm, taking the shortest distance first means spreading each just once.
   loop {
     invariant lateness.is_sound(distances, all)
     invariant lateness.late == late and lateness.is_spread(distances)
 
-    var is_settled = true
-    for index, early in all {
-      invariant lateness.is_sound(distances, all)
-      invariant if is_settled {
-        every done in all[..index] { lateness.allows_for(done) }
+    shortcuts = all.filter_map(each => lateness.shortcut(each))
+    (early, most) = shortcuts.min_by(shortcut => shortcut.1) else return lateness
+    prove all.has(early) and lateness.shortcut(early) == (early, most)
+    prove every plays: List<List<Int>> {
+      every play in plays {
+        if wins(plays, distances, all) and took(play, late) == late.most {
+          play[late.anchor] - play[early.anchor] <= most
+        }
       }
-
-      most = lateness.to_anchor[early.step] else continue
-      if most >= 0 or early.step == late.step { continue }
-      if lateness.to_anchor[early.anchor] is some(known) and known <= early.least + most {
-        continue
-      }
-
-      lateness.spread(distances, early.anchor, early.least + most, early)
-      is_settled = false
     }
 
-    if is_settled { return lateness }
+    lateness.spread(distances, early.anchor, most, early)
   }
+}
+
+// If another expected step has to follow the anchor, it has to do so even if it's early. Returns it
+// with the distance from its own anchor, if that's shorter than is known.
+fn Lateness.shortcut(self, early: Expectation) -> (Expectation, Int)? {
+  most = try @to_anchor[early.step]
+  if most >= 0 or early.step == @late.step { return none }
+  if @to_anchor[early.anchor] is some(known) and known <= early.least + most { return none }
+  (early, early.least + most)
 }
 
 pub spec fn Lateness.is_complete(self, distances: Distances, all: [Expectation]) -> Bool {
@@ -105,6 +108,14 @@ fn Lateness.spread(edit self, distances: Distances, via: Size, most: Int, early:
     @first_early[step] = early
   }
 }
+
+// Finds an expected step whose anchor has to come after this one's, in that case. If this one's has
+// to come after itself, the pass isn't sure, and there's no need to look further.
+pub fn Lateness.find_delayed(self, others: [Expectation]) -> Size? {
+  if @delays(@late.anchor) { none } else { others.find_where(other => @delays(other.anchor)) }
+}
+
+fn Lateness.delays(self, step: Size) -> Bool { @to_anchor[step] is some(most) and most < 0 }
 
 // Returns the way from a step to the anchor.
 pub fn Lateness.reason(self, distances: Distances, from: Size) -> List<Leg> {
