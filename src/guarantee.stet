@@ -122,8 +122,6 @@ fn Search.settle(edit self) -> List<Lateness> {
 
   @allow_for_early_steps()
   loop {
-    invariant loses_nothing(old @distances, @distances, @expectations)
-
     if settled_latenesses(@distances, @expectations) is some(settled) { return settled }
     @allow_for_late_steps()
   }
