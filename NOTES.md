@@ -34,8 +34,8 @@
     short of the 10^18 seconds that a log can reach.
 
 ## Other rules
-- Lines end with LF or CR LF. A carriage return in the middle of a line is a mistake, and so is U+0085,
-  U+2028 or U+2029 anywhere in one, even in a comment. That goes for procedures and logs.
+- A carriage return is only a mistake in the middle of a line. U+0085, U+2028 and U+2029 are mistakes
+  anywhere in one.
 - A name has letters from a to z in either case, digits, `_` and `-`. It can't be `start`, and a
   procedure uses it for only one step or inclusion.
 - A gap may name a step that's declared below it, or one at any depth of inclusion, but not one of
@@ -44,7 +44,8 @@
 - A gap is at most 999,999,999 seconds either way, and a logged time at most 10^18, so sums fit.
 - A range that's written backward, such as `9s..5s`, is a contradiction and not a syntax error.
   That goes for an `expect` too, whose range may also be exact, such as `5s`.
-- If there are several contradictions, one is reported.
+- If there are several contradictions, or several cycles that keep a pass from being sure, one is
+  reported.
 - A step that's logged ahead of one that it waits for is held, if some valid finish has both in
   that second. It's a violation if none does, or if the log then ends or moves to another second.
 - A held step counts as logged: later windows allow for its time, and nothing asks for it again. A

@@ -40,6 +40,9 @@ The chosen procedure may have at most 2,000 steps, not counting `start`, and 10,
 copy counts, at any depth, and procedures that it doesn't use don't. Past either limit, both commands
 exit with 2.
 
+Lines end with LF or CR LF, in a procedure or a log. An editor may also break a line at a lone carriage
+return, U+0085, U+2028 or U+2029, so those are mistakes, even in a comment.
+
 ## The table
 
     contact: 3 steps, 3 gaps kept
@@ -131,9 +134,19 @@ step and gap, and only the screens change:
   depends on the satellite`. Each is judged afresh, so an early lock can make a pass sure again.
 
 With 200 steps, 50 of them expected, compiling or answering a line took from 0.01 to 0.2 seconds.
-The cost grows with about the cube of the size: 2,000 steps with 500 or more expected took up to
-740 MB, 9 seconds to compile and 5 for a line. Lines cost nothing extra once the last expected step
-is done, and nor does a procedure that has none.
+The cost grows with about the cube of the size, in any order of lines. Chains of 2,000 steps with 500
+or more expected took up to 740 MB, 4 seconds to compile and 2 for a line. An upload costs more. That's
+a `send` and an `expect ack` for each command, with the acks in order and a deadline on the last.
+Written forward, backward and shuffled, it took:
+
+| Commands | Steps | Compiling | Each line | Memory |
+|-|-|-|-|-|
+| 300 | 600 | under 1 s | under 1 s | 70 MB |
+| 1,000 | 2,000 | 25 to 60 s | 20 to 50 s | 730 MB |
+
+That growth is measured, and not proved. Of 5,000 random shapes, the slowest grew faster, from 1.3
+seconds at 500 steps to 16 at 1,000. Lines cost nothing extra once the last expected step is done, and
+nor does a procedure that has none.
 
 ## The station clock
 
@@ -223,6 +236,7 @@ compiler:
   no valid finish, on up to 6 steps.
 - Going on after a mistake on standard input. Each kind gets a complaint, the output is that of a
   blank line, and the exit code is 2. This compares the program with itself, and not with a model.
+- That a range is refused just when a bare end could mean minutes, on every pair of forms of end.
 - The limits on size, at each limit and one past it. A script tries procedures that are far past.
 
 For expected steps, these are only tested, on up to 5 steps and 8 seconds, against a model that plays
@@ -247,7 +261,7 @@ time from before the start is a mistake is only tested.
 
 The wording of mistakes and violations, line endings and the command line are tested on examples.
 
-Memory grows with the square of the number of steps. A chain of 1,000 takes 130 MB, compiles in about
-a second, and replays at about 3 ms a line. A chain of 2,000 takes 510 MB, 8 seconds and 25 ms a line.
+Memory grows with the square of the number of steps. A chain of 1,000 takes 130 MB, compiles in under
+a second, and replays at a few ms a line. A chain of 2,000 takes 510 MB, 2 seconds and 25 ms a line.
 If the table needs a gap between every two of those, compiling takes about two minutes. Gaps have no
 limit, and each copy of one takes about 500 bytes.
