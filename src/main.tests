@@ -24,6 +24,16 @@ fn with_tool(scene: fn()) {
   scenarios.run(main, autostart: false, files: [("pass", pass), ("library", library)], scene)
 }
 
+// Runs one command on a fresh machine, where p.proc holds `source` and p.log holds `log`.
+fn run_on(source: [u8], command: Str, input: [u8] = [], log: [u8] = []) -> CommandResult {
+  var outcome: CommandResult? = none
+  scenarios.run(main, autostart: false, files: [("p.proc", source), ("p.log", log)], () => {
+    outcome = run_command(command, input)
+  })
+
+  outcome else panic("the command was run")
+}
+
 fn bad_input(message: Str) -> CommandResult {
   CommandResult { exit_code: 2, stderr: "timeline: {message}\n" }
 }
@@ -149,10 +159,7 @@ test "a damaged file never crashes the compiler" (position: u16, new_byte: u8?) 
   var damaged = copy "{pass}\n{library}".bytes
   index = Int(position) % damaged.size
   if new_byte is some(byte) { damaged[index] = byte } else { damaged.truncate(index) }
-  with_tool(() => {
-    write_file("damaged", damaged)
-    expect run_command("compile damaged").exit_code is 0 | 1 | 2
-  })
+  expect run_on(damaged, "compile p.proc").exit_code is 0 | 1 | 2
 }
 
 test "a comment doesn't hide the lines after a lone carriage return" with scenarios {
@@ -167,11 +174,9 @@ test "a comment doesn't hide the lines after a lone carriage return" with scenar
 }
 
 test "a comment doesn't hide a gap after a line separator" with scenarios {
-  with_tool(() => {
-    write_file("p.proc", "procedure p\n  step a\n  # note\u{2028}  a 5s..9s after start\n")
-    expect run_command("compile p.proc")
-      == bad_input("p.proc:3: a line ends with U+2028 (line separator): use LF or CR LF")
-  })
+  source = "procedure p\n  step a\n  # note\u{2028}  a 5s..9s after start\n"
+  expect run_on(source, "compile p.proc")
+    == bad_input("p.proc:3: a line ends with U+2028 (line separator): use LF or CR LF")
 }
 
 table LineEnd | text: Str  | complaint: Str {
@@ -258,11 +263,10 @@ test "a written order is kept when other limits force both steps into one second
 
     """
 
-  with_tool(() => {
-    write_file("tight", "procedure tight\nstep {first}\nstep {second}\n{tight_gaps}")
-    expect run_command("compile tight") == CommandResult { stdout: table }
-    expect run_command("replay tight", input: "30 transmit\n30 lock\n") == CommandResult { stdout }
-  })
+  source = "procedure tight\nstep {first}\nstep {second}\n{tight_gaps}"
+  expect run_on(source, "compile p.proc") == CommandResult { stdout: table }
+  expect run_on(source, "replay p.proc", input: "30 transmit\n30 lock\n")
+    == CommandResult { stdout }
 }
 
 test "windows that only touch get no gap" with scenarios {
@@ -292,10 +296,7 @@ test "windows that only touch get no gap" with scenarios {
 
     """
 
-  with_tool(() => {
-    write_file("contact", source)
-    expect run_command("compile contact") == CommandResult { stdout }
-  })
+  expect run_on(source, "compile p.proc") == CommandResult { stdout }
 }
 
 test "where windows touch, the later step may go first, and the other is then due" with scenarios {
@@ -321,11 +322,8 @@ test "where windows touch, the later step may go first, and the other is then du
 
     """
 
-  with_tool(() => {
-    write_file("contact", source)
-    expect run_command("replay contact", input: "60 dump\n61 tune\n")
-      == CommandResult { exit_code: 1, stdout }
-  })
+  expect run_on(source, "replay p.proc", input: "60 dump\n61 tune\n")
+    == CommandResult { exit_code: 1, stdout }
 }
 
 const contact = """
@@ -368,22 +366,16 @@ test "a live replay goes on after typos, with its held step, and exits with 2" w
     + "timeline: standard input:4: `4l` isn't a time such as 65s or 1m5s,"
     + " in whole seconds from 0 to 10^18\n"
 
-  with_tool(() => {
-    write_file("contact", contact)
-    expect run_command("replay contact", input: "34 rise\n41 send\n42 lokc\n4l lock\n41 lock\n")
-      == CommandResult { exit_code: 2, stdout, stderr }
-  })
+  expect run_on(contact, "replay p.proc", input: "34 rise\n41 send\n42 lokc\n4l lock\n41 lock\n")
+    == CommandResult { exit_code: 2, stdout, stderr }
 }
 
 test "a violation after a typo ends the replay, which exits with 2" with scenarios {
   stdout =
     contact_until_rise + "standard input:3: lock can't happen at 60s: its window closed at 54s\n"
   stderr = "timeline: standard input:2: there's no step named `lokc`\n"
-  with_tool(() => {
-    write_file("contact", contact)
-    expect run_command("replay contact", input: "34 rise\n41 lokc\n60 lock\n61 send\n")
-      == CommandResult { exit_code: 2, stdout, stderr }
-  })
+  expect run_on(contact, "replay p.proc", input: "34 rise\n41 lokc\n60 lock\n61 send\n")
+    == CommandResult { exit_code: 2, stdout, stderr }
 }
 
 test "a live replay goes on after a line for start or for a logged step" with scenarios {
@@ -407,21 +399,15 @@ test "a live replay goes on after a line for start or for a logged step" with sc
 
     """
 
-  with_tool(() => {
-    write_file("contact", contact)
-    expect run_command("replay contact", input: log)
-      == CommandResult { exit_code: 2, stdout, stderr }
-  })
+  expect run_on(contact, "replay p.proc", input: log)
+    == CommandResult { exit_code: 2, stdout, stderr }
 }
 
 test "a log file stops at a repeated line" with scenarios {
   stderr = "timeline: p.log:2: `rise` already happened at 34s\n"
-  with_tool(() => {
-    write_file("contact", contact)
-    write_file("p.log", "34 rise\n34 rise\n41 lock\n45 send\n")
-    expect run_command("replay contact --log p.log")
-      == CommandResult { exit_code: 2, stdout: contact_until_rise, stderr }
-  })
+  log = "34 rise\n34 rise\n41 lock\n45 send\n"
+  expect run_on(contact, "replay p.proc --log p.log", log: log)
+    == CommandResult { exit_code: 2, stdout: contact_until_rise, stderr }
 }
 
 // Returns a line of each kind that can't be understood.
@@ -472,14 +458,11 @@ test "on standard input, a line that can't be understood acts as a blank one" (s
     blanked.add(line)
   }
 
-  with_tool(() => {
-    write_file("sample", sample.text())
-    outcome = run_command("replay sample", input: typed)
-    expect outcome.stdout == run_command("replay sample", input: blanked).stdout
-    expect outcome.exit_code == 2
-    expect outcome.stderr.lines().map(line => Text(line.split_text(": ").list()[1]))
-      == blanks_reached(sample.text(), blanked)
-  })
+  outcome = run_on(sample.text(), "replay p.proc", input: typed)
+  expect outcome.stdout == run_on(sample.text(), "replay p.proc", input: blanked).stdout
+  expect outcome.exit_code == 2
+  expect outcome.stderr.lines().map(line => Text(line.split_text(": ").list()[1]))
+    == blanks_reached(sample.text(), blanked)
 }
 
 test "a typo is answered at once, and lost output still exits with 3" with scenarios {
@@ -517,27 +500,22 @@ fn doubling(levels: Int, last: Str) -> Text {
 
 test "a short file that expands too far is refused" with scenarios {
   command = each("compile", "replay")
-  with_tool(() => {
-    write_file("steps", doubling(11, "  step s\n"))
-    expect run_command("{command} steps")
-      == bad_input("steps:1: procedure `p0` is too large: more than 2,000 steps")
-
-    write_file("empty", doubling(32, ""))
-    expect run_command("{command} empty")
-      == bad_input("empty:1: procedure `p0` is too large: more than 10,000 inclusions")
-  })
+  expect run_on(doubling(11, "  step s\n"), "{command} p.proc")
+    == bad_input("p.proc:1: procedure `p0` is too large: more than 2,000 steps")
+  expect run_on(doubling(32, ""), "{command} p.proc")
+    == bad_input("p.proc:1: procedure `p0` is too large: more than 10,000 inclusions")
 }
 
-test "a pass that isn't sure exits with 1, and takes the satellite at its worst" with scenarios {
-  source = """
-    procedure p
-      step sweep
-      expect lock 2s..45s after sweep
-      step warm
-      sweep 10s..40s after start
-      warm 5s..20s before lock
-    """
+const sweep_and_warm = """
+  procedure p
+    step sweep
+    expect lock 2s..45s after sweep
+    step warm
+    sweep 10s..40s after start
+    warm 5s..20s before lock
+  """
 
+test "a pass that isn't sure exits with 1, and takes the satellite at its worst" with scenarios {
   stdout = """
     p can't be guaranteed. These constraints form a cycle:
 
@@ -551,10 +529,7 @@ test "a pass that isn't sure exits with 1, and takes the satellite at its worst"
 
     """
 
-  with_tool(() => {
-    write_file("p.proc", source)
-    expect run_command("compile p.proc") == CommandResult { exit_code: 1, stdout }
-  })
+  expect run_on(sweep_and_warm, "compile p.proc") == CommandResult { exit_code: 1, stdout }
 }
 
 test "an expected step that could share its anchor's second exits with 2" with scenarios {
@@ -565,25 +540,22 @@ test "an expected step that could share its anchor's second exits with 2" with s
       expect ack 0s..5s after lock
     """
 
-  with_tool(() => {
-    write_file("p.proc", source)
-    expect run_command("compile p.proc") == bad_input(
-      "p.proc:4: `0s..5s` can't be an expected step's range: give both ends, the first at least 1s"
-    )
-  })
+  expect run_on(source, "compile p.proc") == bad_input(
+    "p.proc:4: `0s..5s` can't be an expected step's range: give both ends, the first at least 1s"
+  )
 }
 
-test "the table leaves out the times that need luck" with scenarios {
-  source = """
-    procedure p
-      step sweep
-      expect lock 2s..45s after sweep
-      step send
-      sweep 10s..40s after start
-      send 1s..30s after lock
-      send ..70s after start
-    """
+const sweep_and_send = """
+  procedure p
+    step sweep
+    expect lock 2s..45s after sweep
+    step send
+    sweep 10s..40s after start
+    send 1s..30s after lock
+    send ..70s after start
+  """
 
+test "the table leaves out the times that need luck" with scenarios {
   stdout = """
     p: 3 steps, 2 gaps kept
 
@@ -594,10 +566,7 @@ test "the table leaves out the times that need luck" with scenarios {
 
     """
 
-  with_tool(() => {
-    write_file("p.proc", source)
-    expect run_command("compile p.proc") == CommandResult { stdout }
-  })
+  expect run_on(sweep_and_send, "compile p.proc") == CommandResult { stdout }
 }
 
 test "an expected step's own gap is always shown, even if its anchor is start" with scenarios {
@@ -622,23 +591,10 @@ test "an expected step's own gap is always shown, even if its anchor is start" w
 
     """
 
-  with_tool(() => {
-    write_file("p.proc", source)
-    expect run_command("compile p.proc") == CommandResult { stdout }
-  })
+  expect run_on(source, "compile p.proc") == CommandResult { stdout }
 }
 
 test "a late step puts the pass at risk, and an early lock makes it sure again" with scenarios {
-  source = """
-    procedure p
-      step sweep
-      expect lock 2s..45s after sweep
-      step send
-      sweep 10s..40s after start
-      send 1s..30s after lock
-      send ..70s after start
-    """
-
   stdout = """
     0s start
       sweep  10s..24s  ready
@@ -662,11 +618,8 @@ test "a late step puts the pass at risk, and an early lock makes it sure again" 
 
     """
 
-  with_tool(() => {
-    write_file("p.proc", source)
-    expect run_command("replay p.proc", input: "30 sweep\n38 lock\n45 send\n")
-      == CommandResult { stdout }
-  })
+  expect run_on(sweep_and_send, "replay p.proc", input: "30 sweep\n38 lock\n45 send\n")
+    == CommandResult { stdout }
 }
 
 test "a step that holds off is ready from later, until the satellite has acted" with scenarios {
@@ -702,11 +655,8 @@ test "a step that holds off is ready from later, until the satellite has acted" 
 
     """
 
-  with_tool(() => {
-    write_file("p.proc", source)
-    expect run_command("replay p.proc", input: "10 sweep\n18 lock\n18 record\n")
-      == CommandResult { stdout }
-  })
+  expect run_on(source, "replay p.proc", input: "10 sweep\n18 lock\n18 record\n")
+    == CommandResult { stdout }
 }
 
 test "a step that's written before an expected one is due by that one's first second"
@@ -740,23 +690,11 @@ test "a step that's written before an expected one is due by that one's first se
 
     """
 
-  with_tool(() => {
-    write_file("p.proc", source)
-    expect run_command("replay p.proc", input: "10 sweep\n11 record\n56 lock\n")
-      == CommandResult { exit_code: 1, stdout }
-  })
+  expect run_on(source, "replay p.proc", input: "10 sweep\n11 record\n56 lock\n")
+    == CommandResult { exit_code: 1, stdout }
 }
 
 test "replay runs a procedure that can't be guaranteed" with scenarios {
-  source = """
-    procedure p
-      step sweep
-      expect lock 2s..45s after sweep
-      step warm
-      sweep 10s..40s after start
-      warm 5s..20s before lock
-    """
-
   stdout = """
     0s start
       warm   0s..80s   ready
@@ -782,11 +720,8 @@ test "replay runs a procedure that can't be guaranteed" with scenarios {
 
     """
 
-  with_tool(() => {
-    write_file("p.proc", source)
-    expect run_command("replay p.proc", input: "10 sweep\n20 warm\n30 lock\n")
-      == CommandResult { stdout }
-  })
+  expect run_on(sweep_and_warm, "replay p.proc", input: "10 sweep\n20 warm\n30 lock\n")
+    == CommandResult { stdout }
 }
 
 test "with --start, a table's windows are clock times" with scenarios {
@@ -820,10 +755,7 @@ test "with --start, a table's windows are clock times" with scenarios {
 
     """
 
-  with_tool(() => {
-    write_file("p.proc", source)
-    expect run_command("compile p.proc --start 09:58:45") == CommandResult { stdout }
-  })
+  expect run_on(source, "compile p.proc --start 09:58:45") == CommandResult { stdout }
 }
 
 const rise_and_lock = """
@@ -848,10 +780,7 @@ test "with --start, gaps stay in seconds, even those after start" with scenarios
 
     """
 
-  with_tool(() => {
-    write_file("p.proc", rise_and_lock)
-    expect run_command("compile p.proc --start 14:02:00") == CommandResult { stdout }
-  })
+  expect run_on(rise_and_lock, "compile p.proc --start 14:02:00") == CommandResult { stdout }
 }
 
 test "with --start, a cycle doesn't change" with scenarios {
@@ -876,10 +805,7 @@ test "with --start, a cycle doesn't change" with scenarios {
 
     """
 
-  with_tool(() => {
-    write_file("p.proc", source)
-    expect run_command("compile p.proc --start 14:02:00") == CommandResult { exit_code: 1, stdout }
-  })
+  expect run_on(source, "compile p.proc --start 14:02:00") == CommandResult { exit_code: 1, stdout }
 }
 
 test "a start that isn't a clock time is quoted, and exits with 2" with scenarios {
@@ -916,10 +842,8 @@ test "with --start, a log may mix clock times and seconds" with scenarios {
 
     """
 
-  with_tool(() => {
-    write_file("p.proc", rise_and_lock)
-    expect run_command("replay p.proc --start 06:59:40", input: log) == CommandResult { stdout }
-  })
+  expect run_on(rise_and_lock, "replay p.proc --start 06:59:40", input: log)
+    == CommandResult { stdout }
 }
 
 test "with --start, held steps and violations have clock times" with scenarios {
@@ -952,11 +876,8 @@ test "with --start, held steps and violations have clock times" with scenarios {
 
     """
 
-  with_tool(() => {
-    write_file("p.proc", source)
-    expect run_command("replay p.proc --start 14:02:00", input: log)
-      == CommandResult { exit_code: 1, stdout }
-  })
+  expect run_on(source, "replay p.proc --start 14:02:00", input: log)
+    == CommandResult { exit_code: 1, stdout }
 }
 
 const rise_and_send = """
@@ -990,32 +911,24 @@ test "a clock time that's malformed or before the start is a mistake" with scena
     + "timeline: standard input:3: `14:02:61` isn't a clock time such as 14:02:30,"
     + " from 00:00:00 to 23:59:59\n"
 
-  with_tool(() => {
-    write_file("p.proc", rise_and_send)
-    expect run_command("replay p.proc --start 14:02:00", input: log)
-      == CommandResult { exit_code: 2, stdout, stderr }
-  })
+  expect run_on(rise_and_send, "replay p.proc --start 14:02:00", input: log)
+    == CommandResult { exit_code: 2, stdout, stderr }
 }
 
 test "a log file stops at a clock time that's a mistake" with scenarios {
   time = each("14:01:59", "14:2:34")
-  with_tool(() => {
-    write_file("p.proc", rise_and_send)
-    write_file("p.log", "{time} rise\n14:02:34 rise\n")
-    outcome = run_command("replay p.proc --log p.log --start 14:02:00")
-    expect outcome.exit_code == 2
-    expect outcome.stdout.ends_with("next deadline: rise by 14:02:40\n\n")
-    expect outcome.stderr.starts_with("timeline: p.log:1: `{time}` is")
-  })
+  log = "{time} rise\n14:02:34 rise\n"
+  outcome = run_on(rise_and_send, "replay p.proc --log p.log --start 14:02:00", log: log)
+  expect outcome.exit_code == 2
+  expect outcome.stdout.ends_with("next deadline: rise by 14:02:40\n\n")
+  expect outcome.stderr.starts_with("timeline: p.log:1: `{time}` is")
 }
 
 test "a clock time is taken in a long sure window" with scenarios {
-  with_tool(() => {
-    write_file("p.proc", "procedure p\nstep a\nexpect e 1s..600m after a\ne ..1500m after start")
-    outcome = run_command("replay p.proc --start 14:00:00", input: "04:00:00 a\n")
-    expect outcome.exit_code == 0
-    expect outcome == run_command("replay p.proc --start 14:00:00", input: "840m a\n")
-  })
+  source = "procedure p\nstep a\nexpect e 1s..600m after a\ne ..1500m after start"
+  outcome = run_on(source, "replay p.proc --start 14:00:00", input: "04:00:00 a\n")
+  expect outcome.exit_code == 0
+  expect outcome == run_on(source, "replay p.proc --start 14:00:00", input: "840m a\n")
 }
 
 test "a clock time is taken in a long sure window, later in a pass" with scenarios {
@@ -1049,11 +962,8 @@ test "a clock time is taken in a long sure window, later in a pass" with scenari
 
     """
 
-  with_tool(() => {
-    write_file("p.proc", source)
-    expect run_command("replay p.proc --start 14:00:00", input: "720m z\n16:00:00 a\n01:00:00 e\n")
-      == CommandResult { stdout }
-  })
+  expect run_on(source, "replay p.proc --start 14:00:00", input: "720m z\n16:00:00 a\n01:00:00 e\n")
+    == CommandResult { stdout }
 }
 
 test "a clock time is taken before a deadline that's over a day away" with scenarios {
@@ -1068,11 +978,9 @@ test "a clock time is taken before a deadline that's over a day away" with scena
 
     """
 
-  with_tool(() => {
-    write_file("p.proc", "procedure p\n  step a\n  a 0s..1500m after start\n")
-    expect run_command("replay p.proc --start 01:00:00", input: "14:00:00 a\n")
-      == CommandResult { stdout }
-  })
+  source = "procedure p\n  step a\n  a 0s..1500m after start\n"
+  expect run_on(source, "replay p.proc --start 01:00:00", input: "14:00:00 a\n")
+    == CommandResult { stdout }
 }
 
 test "with no deadline, a clock time that's over 12 hours off is to be logged in seconds"
@@ -1097,11 +1005,8 @@ test "with no deadline, a clock time that's over 12 hours off is to be logged in
   stderr = "timeline: standard input:2: `14:00:00` is 39600s before the start,"
     + " which was at 01:00:00: a later time can be logged in seconds\n"
 
-  with_tool(() => {
-    write_file("p.proc", source)
-    expect run_command("replay p.proc --start 01:00:00", input: log)
-      == CommandResult { exit_code: 2, stdout, stderr }
-  })
+  expect run_on(source, "replay p.proc --start 01:00:00", input: log)
+    == CommandResult { exit_code: 2, stdout, stderr }
 }
 
 test "without --start, a clock time in a log is a mistake" with scenarios {
@@ -1117,12 +1022,9 @@ test "without --start, a clock time in a log is a mistake" with scenarios {
   stderr = "timeline: p.log:1: `14:02:34` isn't a time such as 65s or 1m5s,"
     + " in whole seconds from 0 to 10^18\n"
 
-  with_tool(() => {
-    write_file("p.proc", rise_and_send)
-    write_file("p.log", "14:02:34 rise\n")
-    expect run_command("replay p.proc --log p.log")
-      == CommandResult { exit_code: 2, stdout, stderr }
-  })
+  log = "14:02:34 rise\n"
+  expect run_on(rise_and_send, "replay p.proc --log p.log", log: log)
+    == CommandResult { exit_code: 2, stdout, stderr }
 }
 
 test "a bare number opposite minutes is a mistake, and other ranges stay" with scenarios {
@@ -1149,12 +1051,7 @@ test "a bare number opposite minutes is a mistake, and other ranges stay" with s
 
     """
 
-  with_tool(() => {
-    write_file("p.proc", source)
-    expect run_command("compile p.proc") == CommandResult { stdout }
-
-    write_file("p.proc", "procedure p\n  step a\n  step b\n  b 1..2m after a\n")
-    expect run_command("compile p.proc")
-      == bad_input("p.proc:4: `1..2m` has minutes at one end, so give the other a unit: s or m")
-  })
+  expect run_on(source, "compile p.proc") == CommandResult { stdout }
+  expect run_on("procedure p\n  step a\n  step b\n  b 1..2m after a\n", "compile p.proc")
+    == bad_input("p.proc:4: `1..2m` has minutes at one end, so give the other a unit: s or m")
 }
