@@ -110,6 +110,22 @@ test "replay runs a procedure that can't be guaranteed" with scenarios {
     == CommandResult { stdout }
 }
 
+test "an expected range that's written backward is a contradiction, even to replay" with scenarios {
+  source = "procedure p\n  step a\n  expect b 9s..5s after a\n"
+  stdout = """
+    p can't be carried out. These constraints form a cycle:
+
+    line      says                     so                        adds  total
+    p.proc:3  expect b 9s..5s after a  b is at least 9s after a   +9s    +9s
+    p.proc:3  expect b 9s..5s after a  a is at most 5s before b   -5s    +4s
+
+    Together they put a at least 4s after itself.
+
+    """
+
+  expect run_on(source, "replay p.proc", input: "0 a\n") == CommandResult { exit_code: 1, stdout }
+}
+
 test "an expected step's own gap is always shown, even if its anchor is start" with scenarios {
   source = """
     procedure contact

@@ -44,6 +44,11 @@ test "an expected step that could share its anchor's second exits with 2" with s
   )
 }
 
+test "a circle of inclusions is refused at the line that closes it" with scenarios {
+  source = "procedure p\n  include q\nprocedure q\n  include r\nprocedure r\n  include q\n"
+  expect run_on(source, "compile p.proc") == bad_input("p.proc:6: `q` includes itself: q -> r -> q")
+}
+
 // Each procedure includes the next twice, and the last has the given lines.
 fn doubling(levels: Int, last: Str) -> Text {
   var source = ""

@@ -159,6 +159,36 @@ test "with --start, held steps and violations have clock times" with scenarios {
     == CommandResult { exit_code: 1, stdout }
 }
 
+test "a log file goes on through midnight" with scenarios {
+  source = """
+    procedure p
+      step rise
+      step send
+      rise 30s..40s after start
+      send 0s..20s after rise
+    """
+
+  log = "# Through midnight.\n23:59:59 rise\n\n00:00:19 send  # Its last second.\n"
+  stdout = """
+    23:59:25 start
+      rise  23:59:55..00:00:05  ready
+      send  23:59:55..00:00:25  waits for rise
+      next deadline: rise by 00:00:05
+
+    23:59:59 rise
+      send  23:59:59..00:00:19  ready
+      next deadline: send by 00:00:19
+
+    00:00:19 send
+
+    Finished at 00:00:19, with every constraint met.
+
+    """
+
+  expect run_on(source, "replay p.proc --log p.log --start 23:59:25", log: log)
+    == CommandResult { stdout }
+}
+
 test "a clock time is taken in a long sure window" with scenarios {
   source = "procedure p\nstep a\nexpect e 1s..600m after a\ne ..1500m after start"
   outcome = run_on(source, "replay p.proc --start 14:00:00", input: "04:00:00 a\n")

@@ -13,6 +13,39 @@ test "timing is called contradictory just when it is, through any inclusions" (s
   })
 }
 
+test "a library from Windows is included two levels deep" with scenarios {
+  library = "\u{feff}procedure dump\r\n  step begin\r\n  step stop\r\n"
+    + "  stop 1m..1m30s after begin\r\n"
+    + "procedure twice\r\n  include dump as a\r\n  include dump as b\r\n"
+    + "  a.stop 5s..8s before b.begin\r\n"
+
+  source = """
+    procedure contact
+      step rise
+      include twice
+      rise 30s..40s after start
+      twice.a.begin 5s..10s after rise
+    """
+
+  stdout = """
+    contact: 5 steps, 4 gaps kept
+
+    step           window      gaps
+    rise           30s..40s
+    twice.a.begin  35s..50s    5s..10s after rise            (waits)
+    twice.a.stop   95s..140s   60s..90s after twice.a.begin  (waits)
+    twice.b.begin  100s..148s  5s..8s after twice.a.stop     (waits)
+    twice.b.stop   160s..238s  60s..90s after twice.b.begin  (waits)
+
+    """
+
+  with_tool(() => {
+    write_file("lib.proc", library)
+    write_file("p.proc", source)
+    expect run_command("compile lib.proc p.proc --procedure contact") == CommandResult { stdout }
+  })
+}
+
 const tight_gaps = """
   transmit 0s..10s after lock
   lock 30s.. after start
@@ -49,6 +82,31 @@ test "a written order is kept when other limits force both steps into one second
   expect run_on(source, "compile p.proc") == CommandResult { stdout: table }
   expect run_on(source, "replay p.proc", input: "30 transmit\n30 lock\n")
     == CommandResult { stdout }
+}
+
+test "a log can't end while a step is held" with scenarios {
+  source = """
+    procedure p
+      step rise
+      step send
+      rise 30s..40s after start
+      send 0s..20s after rise
+    """
+
+  stdout = """
+    0s start
+      rise  30s..40s  ready
+      send  30s..60s  waits for rise
+      next deadline: rise by 40s
+
+    34s send is held: rise must follow in this second
+
+    standard input:1: send can't happen at 34s: it waits for rise
+
+    """
+
+  expect run_on(source, "replay p.proc", input: "34 send\n")
+    == CommandResult { exit_code: 1, stdout }
 }
 
 test "windows that only touch get no gap" with scenarios {
@@ -105,5 +163,47 @@ test "where windows touch, the later step may go first, and the other is then du
     """
 
   expect run_on(source, "replay p.proc", input: "60 dump\n61 tune\n")
+    == CommandResult { exit_code: 1, stdout }
+}
+
+const rise_and_beacon = """
+  procedure p
+    step rise
+    step beacon
+    rise 30s..40s after start
+    beacon 10s..1m after start
+  """
+
+test "a log can't go back in time, even inside a window" with scenarios {
+  stdout = """
+    0s start
+      beacon  10s..60s  ready
+      rise    30s..40s  ready
+      next deadline: rise by 40s
+
+    34s rise
+      beacon  34s..60s  ready
+      next deadline: beacon by 60s
+
+    standard input:2: beacon can't happen at 33s: the log has already reached 34s
+
+    """
+
+  expect run_on(rise_and_beacon, "replay p.proc", input: "34 rise\n33 beacon\n")
+    == CommandResult { exit_code: 1, stdout }
+}
+
+test "a step can't pass another's deadline" with scenarios {
+  stdout = """
+    0s start
+      beacon  10s..60s  ready
+      rise    30s..40s  ready
+      next deadline: rise by 40s
+
+    standard input:1: beacon can't happen at 41s: rise was due by 40s
+
+    """
+
+  expect run_on(rise_and_beacon, "replay p.proc", input: "41 beacon\n")
     == CommandResult { exit_code: 1, stdout }
 }
