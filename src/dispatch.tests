@@ -49,8 +49,7 @@ test "a step waits for just those that it has to follow, through any inclusions"
   numbers = source.meaning.steps.filter_map(name => plan.find_step(name))
   for step, from in numbers {
     for other, to in numbers {
-      expect (links.between(found, from, to)?.waits == true)
-        == sample.has_to_follow(step + 1, other + 1)
+      expect links.waits(found, from, to) == sample.has_to_follow(step + 1, other + 1)
     }
   }
 }

@@ -84,7 +84,7 @@ pub spec fn HoldOff.comes_from(self, lateness: Lateness) -> Bool {
 fn of_step(distances: Distances, lateness: Lateness, step: Size) -> HoldOff? {
   (anchor, unless) = (lateness.late.anchor, lateness.late.step)
   most = try lateness.to_anchor[step]
-  if step == unless or links.between(distances, step, unless)?.waits == true { return none }
+  if step == unless or links.waits(distances, step, unless) { return none }
   if distances.implies(Bound { from: step, to: anchor, most }) { return none }
   HoldOff { step, least: -most, anchor, unless }
 }

@@ -13,6 +13,19 @@ pub fn between(distances: Distances, from: Size, to: Size) -> Link? {
   Link { from, to, most, waits: most < 0 or (most == 0 and distances.order.is_after(from, to)) }
 }
 
+// Says whether `step` isn't enabled until `other` is done.
+pub fn waits(distances: Distances, step: Size, other: Size) -> Bool {
+  between(distances, step, other)?.waits == true
+}
+
+// Returns the steps by their earliest times, with each one after all that it waits for.
+pub fn step_order(distances: Distances) -> List<Size> {
+  steps = List.filled_by(distances.step_count, step => Size(step))
+  wait_counts = steps.map(step => steps.count(other => waits(distances, step, other)))
+  steps.sorted_by(step => (distances.earliest(step), wait_counts[step]))
+}
+
+// The claims use this in place of `waits`, so that a slip there can't change them too.
 pub spec fn waits_for(distances: Distances, step: Size, other: Size) -> Bool {
   step < distances.step_count
     and other < distances.step_count

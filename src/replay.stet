@@ -12,7 +12,6 @@ import ./seconds { Range }
 import ./source { Location, Mistake }
 import ./sure_forecast
 import ./table { Table }
-import ./table_report
 
 // Far beyond any sum of gaps, and far enough from Int's limit to have such a sum added to it.
 const max_time = 1_000_000_000_000_000_000
@@ -50,7 +49,7 @@ pub fn Replay.new(take plan: Plan, take table: Table, notation: Notation = Notat
     plan,
     outlook,
     notation,
-    order: table_report.step_order(table),
+    order: links.step_order(table.distances),
     dispatch: Dispatch(table),
   }
 
@@ -209,7 +208,7 @@ fn Replay.unlogged(self) -> List<Size> {
 // that `step` still waits for, directly or not.
 fn Replay.missing(self, step: Size, awaited: [Size]) -> List<Size> {
   if not awaited.any(other => @held.has(other)) { return awaited }
-  @unlogged().filter(other => links.between(@dispatch.table.distances, step, other)?.waits == true)
+  @unlogged().filter(other => links.waits(@dispatch.table.distances, step, other))
 }
 
 fn Replay.awaited(self, step: Size) -> List<Size> { @missing(step, @dispatch.awaited(step)) }

@@ -31,16 +31,14 @@ pub fn awaited(
   pending: [Size],
 ) -> List<Size> {
   added = pending.filter(other => {
-    waits(sure, step, other) and not waits(plain, step, other) and needs_gap(sure, step, other)
+    links.waits(sure, step, other)
+      and not links.waits(plain, step, other)
+      and needs_gap(sure, step, other)
   })
 
   all = named + added
-  nearest = added.filter(other => not all.any(later => waits(sure, later, other)))
-  named.filter(other => not nearest.any(later => waits(sure, later, other))) + nearest
-}
-
-fn waits(distances: Distances, step: Size, other: Size) -> Bool {
-  links.between(distances, step, other)?.waits == true
+  nearest = added.filter(other => not all.any(later => links.waits(sure, later, other)))
+  named.filter(other => not nearest.any(later => links.waits(sure, later, other))) + nearest
 }
 
 // A table has no gap between two steps if their windows say as much.

@@ -22,7 +22,7 @@ pub fn text(
   hold_offs: [HoldOff] = [],
   notation: Notation = Notation {},
 ) -> Text {
-  order = step_order(table)
+  order = links.step_order(table.distances)
   rows = rows_of(table, order, plan.expectations, hold_offs)
   var lines: List<List<Text>> = [["step", "window", "gaps"]], gap_count = 0
   for step in order {
@@ -38,23 +38,6 @@ pub fn text(
   steps = (plan.steps.size - 1).with_noun("step", "steps")
   gaps = gap_count.with_noun("gap", "gaps")
   "{plan.name}: {steps}, {gaps} kept\n\n" + unicode.format_table(lines, [])
-}
-
-// Returns the steps by their earliest times, with each one after all that it waits for.
-pub fn step_order(table: Table) -> List<Size> {
-  step_count = table.distances.step_count
-  var keys = List<(Int, Int, Size)>()
-  for step in 0..step_count {
-    to_start = table.distances.between(step, start) else panic("no step comes before start")
-    var wait_count = 0
-    for other in 0..step_count {
-      if links.between(table.distances, step, other)?.waits == true { wait_count += 1 }
-    }
-
-    keys.push((-to_start, wait_count, step))
-  }
-
-  keys.sorted().map(key => key.2)
 }
 
 fn rows_of(
