@@ -1,10 +1,10 @@
 // Follows a log of actual times, a line at a time, and says what remains after each.
 import unicode
 import ./bounds { start }
-import ./dispatch { Deadline, Dispatch, Refusal }
+import ./dispatch { Deadline, Refusal }
 import ./forecast { Window }
 import ./guarantee { Guarantee }
-import ./links
+import ./logbook { Entry, Logbook, Refused }
 import ./notation { ClockTime, Notation, Span, elapsed, not_a_clock_time, parse_clock }
 import ./outlook { Outlook }
 import ./plan { Plan }
@@ -16,8 +16,6 @@ import ./table { Table }
 // Far beyond any sum of gaps, and far enough from Int's limit to have such a sum added to it.
 const max_time = 1_000_000_000_000_000_000
 
-data Entry { step: Size, time: Int, location: Location }
-
 // What a screen says about one step. It can't be next until its first chance.
 data Row { step: Size, window: Window, first_chance: Int, awaited: List<Size> }
 
@@ -25,14 +23,10 @@ data Screen { rows: List<Row> = [], deadline: Deadline? = none, is_at_risk: Bool
 
 pub type Replay {
   plan: Plan,
-  dispatch: Dispatch,
-  order: List<Size>,
+  logbook: Logbook,
   notation: Notation,
   outlook: Outlook?,  // Only screens use it, and only while some expected step is still to come.
   screen: Screen = Screen {},  // The latest, which says what day a clock time is on.
-
-  // A log may list one second's steps in any order, so these are kept until their turn comes.
-  held: Map<Size, Entry> = Map(),
 }
 
 // A step that the procedure doesn't allow at that time.
@@ -45,19 +39,12 @@ pub fn Replay.new(take plan: Plan, take table: Table, notation: Notation = Notat
     Outlook(table.distances, plan.expectations)
   }
 
-  var replay = Replay {
-    plan,
-    outlook,
-    notation,
-    order: links.step_order(table.distances),
-    dispatch: Dispatch(table),
-  }
-
+  var replay = Replay { plan, outlook, notation, logbook: Logbook(table) }
   replay.screen = replay.next_screen()
   replay
 }
 
-pub fn Replay.opening(self) -> Text { @heading(start) + @screen_text() }
+pub fn Replay.opening(self) -> Text { @headings([start]) + @screen_text() }
 
 // Takes a line such as "1m5s lock", and returns what to print for it.
 pub fn Replay.follow(edit self, line: [u8], location: Location) -> Text {
@@ -68,48 +55,34 @@ pub fn Replay.follow(edit self, line: [u8], location: Location) -> Text {
   claim if line.utf8() is some(text)
       and text.cut('#').0.words().list() is [_, name]
       and (old @plan).find_step(name) is some(step)
-      and ((old @dispatch).progress.times.get(step) is some(some(_)) or (old @held).has(step)) {
+      and ((old @logbook).dispatch.progress.times.get(step) is some(some(_))
+        or (old @logbook).held.has(step)) {
     fails Mistake(_)
   }
 
   entry = @parse_entry(line, location) else return ""
-  if @first_held()?.time != entry.time { @check_nothing_is_held() }
-  if @ties_awaited(entry) is some(steps) {
-    @hold(entry)
-    names = @names(@missing(entry.step, steps))
+  done = @logbook.add(entry) catch refused { fail @violation(refused) }
+  if done.is_empty() {
     return "{@moment(entry.time)} {@plan.steps[entry.step]} is held: "
-      + "{names} must follow in this second\n\n"
-  }
-
-  @held[entry.step] = entry
-  var output = ""
-  while @held.values().first_where(each_held => @ties_awaited(each_held) is none) is some(next) {
-    @held.retain((step, _) => step != next.step)
-    @dispatch.record(next.step, next.time) catch refusal {
-      fail Violation { report: output + @violation_text(next, refusal) }
-    }
-
-    output.add(@heading(next.step))
+      + "{@names(@logbook.awaited(entry.step))} must follow in this second\n\n"
   }
 
   @update_outlook()
   @screen = @next_screen()
-  output + @screen_text()
+  @headings(done) + @screen_text()
 }
 
 fn Replay.update_outlook(edit self) {
   edit outlook = @outlook else return
-  var progress = copy @dispatch.progress
-  for step, entry in @held { progress.record(step, entry.time) }
-  outlook.advance(progress)
+  outlook.advance(@logbook.progress_with_held())
   if outlook.is_all_mine() { @outlook = none }
 }
 
 pub fn Replay.closing(self) -> Text {
-  @check_nothing_is_held()
-  left = @unlogged().size
+  @logbook.check_nothing_is_held() catch refused { fail @violation(refused) }
+  left = @logbook.unlogged().size
   if left == 0 {
-    return "Finished at {@moment(@dispatch.progress.now)}, with every constraint met.\n"
+    return "Finished at {@moment(@logbook.dispatch.progress.now)}, with every constraint met.\n"
   }
 
   "The log ends with {left.with_noun("step", "steps")} to go.\n"
@@ -141,7 +114,7 @@ fn Replay.parse_entry(self, line: [u8], location: Location) -> Entry? {
 fn Replay.unlogged_step(self, name: Str, location: Location) -> Size {
   step = @plan.find_step(name)
     else fail Mistake { location, message: "there's no step named `{name}`" }
-  time = @dispatch.progress.times[step] else @held.get(step)?.time else return step
+  time = @logbook.time_of(step) else return step
   fail Mistake { location, message: "`{name}` already happened at {@moment(time)}" }
 }
 
@@ -152,11 +125,14 @@ fn Replay.clock_entry(
   step: Size,
   location: Location,
 ) -> Entry {
-  now = @first_held()?.time else @dispatch.progress.now
-  plain = Span { opens: max(now, forecast.earliest(@dispatch, step)), due: @next_deadline()?.time }
+  now = @logbook.latest_time()
+  plain = Span {
+    opens: max(now, forecast.earliest(@logbook.dispatch, step)),
+    due: @logbook.next_deadline()?.time,
+  }
 
   // A held step leaves only its own second, whatever the screen before it offered.
-  shown = if @held.is_empty() { @screen.span(step) } else { plain }
+  shown = if @logbook.held.is_empty() { @screen.span(step) } else { plain }
   time = elapsed(origin, clock, now, shown, plain)
   if 0 <= time <= max_time { return Entry { step, time, location } }
 
@@ -173,48 +149,16 @@ fn Screen.span(self, step: Size) -> Span {
   Span { opens: row.window.earliest, due: @deadline?.time }
 }
 
-// Returns the steps that the entry waits for, if they may all share its second.
-fn Replay.ties_awaited(self, entry: Entry) -> List<Size>? {
-  some(:waits_for(steps)) = @dispatch.refusal(entry.step, entry.time) else return none
-  if steps.all(other => @dispatch.distance(entry.step, other) == 0) { steps } else { none }
-}
-
-fn Replay.hold(edit self, entry: Entry) {
-  if forecast.obstacle(@dispatch, entry.step, entry.time) is some(refusal) {
-    fail Violation { report: @violation_text(entry, refusal) }
-  }
-
-  @held[entry.step] = entry
-}
-
-fn Replay.check_nothing_is_held(self) {
-  entry = @first_held() else return
-  steps = @ties_awaited(entry) else panic("an entry is only held while it waits")
-  fail Violation { report: @violation_text(entry, :waits_for(steps)) }
-}
-
-fn Replay.violation_text(self, entry: Entry, refusal: Refusal) -> Text {
-  "{entry.location.text()}: {@plan.steps[entry.step]} can't happen at "
+fn Replay.violation(self, refused: Refused) -> Violation {
+  Refused { entry, refusal, done } = refused
+  report = @headings(done)
+    + "{entry.location.text()}: {@plan.steps[entry.step]} can't happen at "
     + "{@moment(entry.time)}: {@explain(refusal, entry.step)}\n"
+  Violation { report }
 }
 
-fn Replay.first_held(self) -> Entry? { @held.values().first() }
-
-fn Replay.unlogged(self) -> List<Size> {
-  @order.filter(step => not @dispatch.progress.is_done(step) and not @held.has(step))
-}
-
-// Returns the steps to name as awaited. A held one is already in the log, so past that it's all
-// that `step` still waits for, directly or not.
-fn Replay.missing(self, step: Size, awaited: [Size]) -> List<Size> {
-  if not awaited.any(other => @held.has(other)) { return awaited }
-  @unlogged().filter(other => links.waits(@dispatch.table.distances, step, other))
-}
-
-fn Replay.awaited(self, step: Size) -> List<Size> { @missing(step, @dispatch.awaited(step)) }
-
-fn Replay.heading(self, step: Size) -> Text {
-  "{@moment(@dispatch.progress.now)} {@plan.steps[step]}\n"
+fn Replay.headings(self, steps: [Size]) -> Text {
+  steps.map(step => "{@moment(@logbook.dispatch.progress.now)} {@plan.steps[step]}\n").join("")
 }
 
 // Shows what remains after every line so far, including those that are held.
@@ -225,29 +169,29 @@ fn Replay.next_screen(self) -> Screen {
 }
 
 fn Replay.plain_screen(self) -> Screen {
-  windows = forecast.windows_with(@dispatch, @held.keys())
-  rows = @unlogged().map(step => {
+  windows = forecast.windows_with(@logbook.dispatch, @logbook.held.keys())
+  rows = @logbook.unlogged().map(step => {
     Row {
       step,
       window: windows[step],
       first_chance: windows[step].earliest,
-      awaited: @awaited(step),
+      awaited: @logbook.awaited(step),
     }
   })
 
-  Screen { rows, deadline: @next_deadline() }
+  Screen { rows, deadline: @logbook.next_deadline() }
 }
 
 fn Replay.sure_screen(self, sure: Guarantee) -> Screen {
   (windows, first_chances) = (sure_forecast.windows(sure), sure_forecast.first_chances(sure))
-  plain = @dispatch.table.distances
-  pending = @unlogged()
+  plain = @logbook.dispatch.table.distances
+  pending = @logbook.unlogged()
   rows = pending.map(step => {
-    awaited = sure_forecast.awaited(sure.distances, plain, step, @awaited(step), pending)
+    awaited = sure_forecast.awaited(sure.distances, plain, step, @logbook.awaited(step), pending)
     Row { step, window: windows[step], first_chance: first_chances[step], awaited }
   })
 
-  var deadline = @next_deadline()
+  var deadline = @logbook.next_deadline()
   for step in pending {
     time = windows[step].latest else continue
     if deadline is some(soonest) and soonest.time <= time { continue }
@@ -265,13 +209,6 @@ fn Replay.screen_text(self) -> Text {
     deadline.map(next => "  next deadline: {@plan.steps[next.step]} by {@upcoming(next.time)}\n")
   warning = if is_at_risk { "  at risk: finishing depends on the satellite\n" } else { "" }
   unicode.format_table(lines, []) + (footer else "") + warning + "\n"
-}
-
-// Whatever a held step waits for is due in this second, and no deadline can be sooner.
-fn Replay.next_deadline(self) -> Deadline? {
-  entry = @first_held() else return @dispatch.next_deadline()
-  step = @awaited(entry.step).first() else panic("an entry is only held while it waits")
-  Deadline { step, time: entry.time }
 }
 
 // A step is ready if it could be the very next one.
@@ -292,9 +229,10 @@ fn Replay.status(self, row: Row, deadline: Deadline?) -> Text {
 fn Replay.explain(self, refusal: Refusal, step: Size) -> Text {
   match refusal {
     :already_done(_) => panic("a line for a logged step is a mistake")
-    :in_the_past => "the log has already reached {@moment(@dispatch.progress.now)}"
-    :waits_for(steps) => "it waits for {@names(@missing(step, steps))}"
-    :too_early => "its window opens at {@upcoming(forecast.windows(@dispatch)[step].earliest)}"
+    :in_the_past => "the log has already reached {@moment(@logbook.dispatch.progress.now)}"
+    :waits_for(steps) => "it waits for {@names(@logbook.missing(step, steps))}"
+    :too_early =>
+      "its window opens at {@upcoming(forecast.windows(@logbook.dispatch)[step].earliest)}"
     :passes(deadline) if deadline.step == step => "its window closed at {@moment(deadline.time)}"
     :passes(deadline) => "{@plan.steps[deadline.step]} was due by {@moment(deadline.time)}"
   }
@@ -306,9 +244,11 @@ fn Replay.names(self, steps: [Size]) -> Text {
 
 fn Replay.moment(self, time: Int) -> Text { @notation.moment(time) }
 
-fn Replay.upcoming(self, time: Int) -> Text { @notation.upcoming(time, @dispatch.progress.now) }
+fn Replay.upcoming(self, time: Int) -> Text {
+  @notation.upcoming(time, @logbook.dispatch.progress.now)
+}
 
 fn Replay.window_text(self, window: Window) -> Text {
   range = Range { earliest: window.earliest, latest: window.latest }
-  @notation.window(range, @dispatch.progress.now)
+  @notation.window(range, @logbook.dispatch.progress.now)
 }

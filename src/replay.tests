@@ -667,7 +667,7 @@ test "a clock time goes by the screen, then by the plain one, and then by the la
         var trial = copy replay, in_seconds = copy replay
         said = trial.reply("{clock_of(86_400 + origin + time)} {name}")
         if offers[0].is_ready and offers[0].opens <= time <= offers[0].due {
-          expect trial.dispatch.progress.is_done(step)
+          expect trial.logbook.dispatch.progress.is_done(step)
         }
 
         alike = List.filled_by(13, day => time.floor_mod(86_400) + (11 - day) * 86_400)
@@ -680,8 +680,8 @@ test "a clock time goes by the screen, then by the plain one, and then by the la
           expect said.contains("{-meant}s before the start") and said.ends_with("in seconds")
         } else {
           expect said == in_seconds.reply("{meant} {name}")
-          expect trial.dispatch.progress == in_seconds.dispatch.progress
-          expect trial.held == in_seconds.held
+          expect trial.logbook.dispatch.progress == in_seconds.logbook.dispatch.progress
+          expect trial.logbook.held == in_seconds.logbook.held
         }
       }
     }
@@ -697,7 +697,7 @@ test "a clock time is taken on the day when its step can be done" {
   gap = each("{time}", "{time}..", "{time - 40_000}..{time}")
   var replay = begun_at(50_000, "procedure p\nstep a\na {gap} after start")
   _ = replay.enter("{clock_of(50_000 + time)} a")
-  expect replay.dispatch.progress.now == time
+  expect replay.logbook.dispatch.progress.now == time
 }
 
 test "a window with no deadline doesn't make tomorrow of a time before the start" {
@@ -712,7 +712,7 @@ test "a deadline that's a day away takes in every clock time, at its first momen
   (clock, time) = each(("23:59:50", 86_380), ("12:00:11", 43_201), ("00:00:10", 0))
   var replay = begun_at(10, "procedure p\nstep a\na ..1440m after start")
   _ = replay.enter("{clock} a")
-  expect replay.dispatch.progress.now == time
+  expect replay.logbook.dispatch.progress.now == time
 }
 
 test "with no deadline, the first 12 hours count, of the plain window and then the sure one" {
@@ -721,19 +721,19 @@ test "with no deadline, the first 12 hours count, of the plain window and then t
   expect replay.reply("22:00:01 a").ends_with(advice)
   hours = each(0, 13, 22)
   _ = replay.enter("{clock_of(hours * 3600)} a")
-  expect replay.dispatch.progress.now == hours * 3600
+  expect replay.logbook.dispatch.progress.now == hours * 3600
 
   replay = begun_at(0, "procedure p\nstep a\nexpect e 1m..1300m after a\ne 1201m.. after start")
   expect replay.opening().contains("a  20:00:00..  ready")
   _ = replay.enter("05:00:00 a")
-  expect replay.dispatch.progress.now == 5 * 3600
+  expect replay.logbook.dispatch.progress.now == 5 * 3600
 }
 
 test "a clock time is taken on the day of a held step" {
   var replay = begun_at(0, tied_chain + each("", "\na ..999999 after start"))
   expect replay.enter("864005 b").starts_with("00:00:05 b is held")
   expect replay.enter("00:00:05 a").starts_with("00:00:05 a\n00:00:05 b\n")
-  expect replay.dispatch.progress.now == 864_005
+  expect replay.logbook.dispatch.progress.now == 864_005
 }
 
 test "a clock time can't pass the latest time that a log can have" {
