@@ -3,30 +3,24 @@ import unicode
 import ./bounds { start }
 import ./dispatch { Deadline, Refusal }
 import ./forecast { Window }
-import ./guarantee { Guarantee }
 import ./logbook { Entry, Logbook, Refused }
 import ./notation { ClockTime, Notation, Span, elapsed, not_a_clock_time, parse_clock }
 import ./outlook { Outlook }
 import ./plan { Plan }
+import ./screen { Row, Screen }
 import ./seconds { Range }
 import ./source { Location, Mistake }
-import ./sure_forecast
 import ./table { Table }
 
 // Far beyond any sum of gaps, and far enough from Int's limit to have such a sum added to it.
 const max_time = 1_000_000_000_000_000_000
-
-// What a screen says about one step. It can't be next until its first chance.
-data Row { step: Size, window: Window, first_chance: Int, awaited: List<Size> }
-
-data Screen { rows: List<Row> = [], deadline: Deadline? = none, is_at_risk: Bool = false }
 
 pub type Replay {
   plan: Plan,
   logbook: Logbook,
   notation: Notation,
   outlook: Outlook?,  // Only screens use it, and only while some expected step is still to come.
-  screen: Screen = Screen {},  // The latest, which says what day a clock time is on.
+  screen: Screen,     // The latest, which says what day a clock time is on.
 }
 
 // A step that the procedure doesn't allow at that time.
@@ -39,9 +33,9 @@ pub fn Replay.new(take plan: Plan, take table: Table, notation: Notation = Notat
     Outlook(table.distances, plan.expectations)
   }
 
-  var replay = Replay { plan, outlook, notation, logbook: Logbook(table) }
-  replay.screen = replay.next_screen()
-  replay
+  logbook = Logbook(table)
+  screen = Screen(logbook, outlook)
+  Replay { plan, logbook, notation, outlook, screen }
 }
 
 pub fn Replay.opening(self) -> Text { @headings([start]) + @screen_text() }
@@ -68,7 +62,7 @@ pub fn Replay.follow(edit self, line: [u8], location: Location) -> Text {
   }
 
   @update_outlook()
-  @screen = @next_screen()
+  @screen = Screen(@logbook, @outlook)
   @headings(done) + @screen_text()
 }
 
@@ -144,11 +138,6 @@ fn Replay.clock_entry(
   }
 }
 
-fn Screen.span(self, step: Size) -> Span {
-  row = @rows.first_where(each => each.step == step) else panic("each unlogged step has a row")
-  Span { opens: row.window.earliest, due: @deadline?.time }
-}
-
 fn Replay.violation(self, refused: Refused) -> Violation {
   Refused { entry, refusal, done } = refused
   report = @headings(done)
@@ -159,46 +148,6 @@ fn Replay.violation(self, refused: Refused) -> Violation {
 
 fn Replay.headings(self, steps: [Size]) -> Text {
   steps.map(step => "{@moment(@logbook.dispatch.progress.now)} {@plan.steps[step]}\n").join("")
-}
-
-// Shows what remains after every line so far, including those that are held.
-fn Replay.next_screen(self) -> Screen {
-  outlook = @outlook else return @plain_screen()
-  if outlook.guarantee() is some(sure) { return @sure_screen(sure) }
-  Screen { ..@plain_screen(), is_at_risk: true }
-}
-
-fn Replay.plain_screen(self) -> Screen {
-  windows = forecast.windows_with(@logbook.dispatch, @logbook.held.keys())
-  rows = @logbook.unlogged().map(step => {
-    Row {
-      step,
-      window: windows[step],
-      first_chance: windows[step].earliest,
-      awaited: @logbook.awaited(step),
-    }
-  })
-
-  Screen { rows, deadline: @logbook.next_deadline() }
-}
-
-fn Replay.sure_screen(self, sure: Guarantee) -> Screen {
-  (windows, first_chances) = (sure_forecast.windows(sure), sure_forecast.first_chances(sure))
-  plain = @logbook.dispatch.table.distances
-  pending = @logbook.unlogged()
-  rows = pending.map(step => {
-    awaited = sure_forecast.awaited(sure.distances, plain, step, @logbook.awaited(step), pending)
-    Row { step, window: windows[step], first_chance: first_chances[step], awaited }
-  })
-
-  var deadline = @logbook.next_deadline()
-  for step in pending {
-    time = windows[step].latest else continue
-    if deadline is some(soonest) and soonest.time <= time { continue }
-    deadline = Deadline { step, time }
-  }
-
-  Screen { rows, deadline }
 }
 
 fn Replay.screen_text(self) -> Text {
