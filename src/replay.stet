@@ -1,14 +1,13 @@
 // Follows a log of actual times, a line at a time, and says what remains after each.
-import unicode
 import ./bounds { start }
-import ./dispatch { Deadline, Refusal }
-import ./forecast { Window }
+import ./forecast
 import ./logbook { Entry, Logbook, Refused }
 import ./notation { ClockTime, Notation, Span, elapsed, not_a_clock_time, parse_clock }
 import ./outlook { Outlook }
 import ./plan { Plan }
-import ./screen { Row, Screen }
-import ./seconds { Range }
+import ./replay_report { Reporter }
+import ./screen { Screen }
+import ./seconds
 import ./source { Location, Mistake }
 import ./table { Table }
 
@@ -38,7 +37,7 @@ pub fn Replay.new(take plan: Plan, take table: Table, notation: Notation = Notat
   Replay { plan, logbook, notation, outlook, screen }
 }
 
-pub fn Replay.opening(self) -> Text { @headings([start]) + @screen_text() }
+pub fn Replay.opening(self) -> Text { @reporter().screen([start], @screen) }
 
 // Takes a line such as "1m5s lock", and returns what to print for it.
 pub fn Replay.follow(edit self, line: [u8], location: Location) -> Text {
@@ -56,14 +55,11 @@ pub fn Replay.follow(edit self, line: [u8], location: Location) -> Text {
 
   entry = @parse_entry(line, location) else return ""
   done = @logbook.add(entry) catch refused { fail @violation(refused) }
-  if done.is_empty() {
-    return "{@moment(entry.time)} {@plan.steps[entry.step]} is held: "
-      + "{@names(@logbook.awaited(entry.step))} must follow in this second\n\n"
-  }
+  if done.is_empty() { return @reporter().held(entry) }
 
   @update_outlook()
   @screen = Screen(@logbook, @outlook)
-  @headings(done) + @screen_text()
+  @reporter().screen(done, @screen)
 }
 
 fn Replay.update_outlook(edit self) {
@@ -74,12 +70,7 @@ fn Replay.update_outlook(edit self) {
 
 pub fn Replay.closing(self) -> Text {
   @logbook.check_nothing_is_held() catch refused { fail @violation(refused) }
-  left = @logbook.unlogged().size
-  if left == 0 {
-    return "Finished at {@moment(@logbook.dispatch.progress.now)}, with every constraint met.\n"
-  }
-
-  "The log ends with {left.with_noun("step", "steps")} to go.\n"
+  @reporter().closing()
 }
 
 // Returns none for a line that's blank or only a comment.
@@ -109,7 +100,7 @@ fn Replay.unlogged_step(self, name: Str, location: Location) -> Size {
   step = @plan.find_step(name)
     else fail Mistake { location, message: "there's no step named `{name}`" }
   time = @logbook.time_of(step) else return step
-  fail Mistake { location, message: "`{name}` already happened at {@moment(time)}" }
+  fail Mistake { location, message: "`{name}` already happened at {@notation.moment(time)}" }
 }
 
 fn Replay.clock_entry(
@@ -134,70 +125,14 @@ fn Replay.clock_entry(
   advice = if time < 0 { ": a later time can be logged in seconds" } else { "" }
   fail Mistake {
     location,
-    message: "`{@moment(time)}` is {problem} the start, which was at {@moment(0)}{advice}",
+    message: "`{@notation.moment(time)}` is {problem} the start, which was at {@notation.moment(0)}{advice}",
   }
 }
 
 fn Replay.violation(self, refused: Refused) -> Violation {
-  Refused { entry, refusal, done } = refused
-  report = @headings(done)
-    + "{entry.location.text()}: {@plan.steps[entry.step]} can't happen at "
-    + "{@moment(entry.time)}: {@explain(refusal, entry.step)}\n"
-  Violation { report }
+  Violation { report: @reporter().violation(refused) }
 }
 
-fn Replay.headings(self, steps: [Size]) -> Text {
-  steps.map(step => "{@moment(@logbook.dispatch.progress.now)} {@plan.steps[step]}\n").join("")
-}
-
-fn Replay.screen_text(self) -> Text {
-  Screen { rows, deadline, is_at_risk } = @screen
-  lines: List<List<Text>> =
-    rows.map(row => ["  {@plan.steps[row.step]}", @window_text(row.window), @status(row, deadline)])
-  footer =
-    deadline.map(next => "  next deadline: {@plan.steps[next.step]} by {@upcoming(next.time)}\n")
-  warning = if is_at_risk { "  at risk: finishing depends on the satellite\n" } else { "" }
-  unicode.format_table(lines, []) + (footer else "") + warning + "\n"
-}
-
-// A step is ready if it could be the very next one.
-fn Replay.status(self, row: Row, deadline: Deadline?) -> Text {
-  if not row.awaited.is_empty() { return "waits for {@names(row.awaited)}" }
-  if deadline is some(next) and row.first_chance > next.time {
-    return "waits for {@plan.steps[next.step]}"
-  }
-
-  if @plan.expect_lines.has(row.step) { return "expected" }
-  if row.first_chance > row.window.earliest {
-    "ready from {@upcoming(row.first_chance)}"
-  } else {
-    "ready"
-  }
-}
-
-fn Replay.explain(self, refusal: Refusal, step: Size) -> Text {
-  match refusal {
-    :already_done(_) => panic("a line for a logged step is a mistake")
-    :in_the_past => "the log has already reached {@moment(@logbook.dispatch.progress.now)}"
-    :waits_for(steps) => "it waits for {@names(@logbook.missing(step, steps))}"
-    :too_early =>
-      "its window opens at {@upcoming(forecast.windows(@logbook.dispatch)[step].earliest)}"
-    :passes(deadline) if deadline.step == step => "its window closed at {@moment(deadline.time)}"
-    :passes(deadline) => "{@plan.steps[deadline.step]} was due by {@moment(deadline.time)}"
-  }
-}
-
-fn Replay.names(self, steps: [Size]) -> Text {
-  steps.sorted().map(step => @plan.steps[step]).join(", ")
-}
-
-fn Replay.moment(self, time: Int) -> Text { @notation.moment(time) }
-
-fn Replay.upcoming(self, time: Int) -> Text {
-  @notation.upcoming(time, @logbook.dispatch.progress.now)
-}
-
-fn Replay.window_text(self, window: Window) -> Text {
-  range = Range { earliest: window.earliest, latest: window.latest }
-  @notation.window(range, @logbook.dispatch.progress.now)
+fn Replay.reporter(self) -> Reporter {
+  Reporter { plan: @plan, logbook: @logbook, notation: @notation }
 }

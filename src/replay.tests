@@ -2,6 +2,7 @@ import random
 import ./game { Game }
 import ./helpers { plan_of, table_of }
 import ./model { Pass }
+import ./seconds { Range }
 
 const procedure = """
   procedure p
