@@ -1,25 +1,21 @@
 // Follows a log of actual times, a line at a time, and says what remains after each.
 import ./bounds { start }
-import ./forecast
+import ./log_reader { LogReader }
 import ./logbook { Entry, Logbook, Refused }
-import ./notation { ClockTime, Notation, Span, elapsed, not_a_clock_time, parse_clock }
+import ./notation { Notation }
 import ./outlook { Outlook }
 import ./plan { Plan }
 import ./replay_report { Reporter }
 import ./screen { Screen }
-import ./seconds
 import ./source { Location, Mistake }
 import ./table { Table }
-
-// Far beyond any sum of gaps, and far enough from Int's limit to have such a sum added to it.
-const max_time = 1_000_000_000_000_000_000
 
 pub type Replay {
   plan: Plan,
   logbook: Logbook,
   notation: Notation,
   outlook: Outlook?,  // Only screens use it, and only while some expected step is still to come.
-  screen: Screen,     // The latest, which says what day a clock time is on.
+  screen: Screen,     // The latest one that was printed.
 }
 
 // A step that the procedure doesn't allow at that time.
@@ -53,7 +49,7 @@ pub fn Replay.follow(edit self, line: [u8], location: Location) -> Text {
     fails Mistake(_)
   }
 
-  entry = @parse_entry(line, location) else return ""
+  entry = @reader().entry(line, location) else return ""
   done = @logbook.add(entry) catch refused { fail @violation(refused) }
   if done.is_empty() { return @reporter().held(entry) }
 
@@ -73,64 +69,12 @@ pub fn Replay.closing(self) -> Text {
   @reporter().closing()
 }
 
-// Returns none for a line that's blank or only a comment.
-fn Replay.parse_entry(self, line: [u8], location: Location) -> Entry? {
-  text = line.utf8() else fail Mistake { location, message: "the line isn't UTF-8" }
-  words = source.words(text, location)
-  if words.is_empty() { return none }
-
-  [time_text, name] = words
-    else fail Mistake { location, message: "expected a time and a step, such as `1m5s lock`" }
-
-  if @notation.start is some(origin) and time_text.has(':') {
-    clock = parse_clock(time_text)
-      else fail Mistake { location, message: not_a_clock_time(time_text) }
-    return @clock_entry(origin, clock, @unlogged_step(name, location), location)
-  }
-
-  time = seconds.parse(time_text, max_time) else fail Mistake {
-    location,
-    message: "`{time_text}` isn't a time such as 65s or 1m5s, in whole seconds from 0 to 10^18",
-  }
-
-  Entry { step: @unlogged_step(name, location), time, location }
-}
-
-fn Replay.unlogged_step(self, name: Str, location: Location) -> Size {
-  step = @plan.find_step(name)
-    else fail Mistake { location, message: "there's no step named `{name}`" }
-  time = @logbook.time_of(step) else return step
-  fail Mistake { location, message: "`{name}` already happened at {@notation.moment(time)}" }
-}
-
-fn Replay.clock_entry(
-  self,
-  origin: ClockTime,
-  clock: ClockTime,
-  step: Size,
-  location: Location,
-) -> Entry {
-  now = @logbook.latest_time()
-  plain = Span {
-    opens: max(now, forecast.earliest(@logbook.dispatch, step)),
-    due: @logbook.next_deadline()?.time,
-  }
-
-  // A held step leaves only its own second, whatever the screen before it offered.
-  shown = if @logbook.held.is_empty() { @screen.span(step) } else { plain }
-  time = elapsed(origin, clock, now, shown, plain)
-  if 0 <= time <= max_time { return Entry { step, time, location } }
-
-  problem = if time < 0 { "{-time}s before" } else { "more than 10^18 seconds after" }
-  advice = if time < 0 { ": a later time can be logged in seconds" } else { "" }
-  fail Mistake {
-    location,
-    message: "`{@notation.moment(time)}` is {problem} the start, which was at {@notation.moment(0)}{advice}",
-  }
-}
-
 fn Replay.violation(self, refused: Refused) -> Violation {
   Violation { report: @reporter().violation(refused) }
+}
+
+fn Replay.reader(self) -> LogReader {
+  LogReader { plan: @plan, logbook: @logbook, notation: @notation, screen: @screen }
 }
 
 fn Replay.reporter(self) -> Reporter {

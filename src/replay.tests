@@ -1,6 +1,7 @@
 import random
 import ./game { Game }
 import ./helpers { plan_of, table_of }
+import ./log_reader { max_time }
 import ./model { Pass }
 import ./seconds { Range }
 
