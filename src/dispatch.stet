@@ -17,8 +17,8 @@ pub type Dispatch {
 
 pub data Deadline { step: Size, time: Int }
 
+// Why a step that isn't done can't happen at some time.
 pub type Refusal =
-  | already_done(at: Int)
   | in_the_past
   | waits_for(steps: List<Size>)
   | too_early
@@ -47,6 +47,9 @@ pub fn Dispatch.distance(self, from: Size, to: Size) -> Int? { @table.distances.
 
 pub fn Dispatch.record(edit self, step: Size, time: Int) {
   require step < @step_count()
+
+  // No step happens twice, and `start` is done from the outset.
+  proved require @progress.times.get(step) is not some(some(_))
   claim fails == ((old self).refusal(step, time) is not none)
   claim if fails { self == old self }
   claim @table == old @table
@@ -90,7 +93,7 @@ pub spec fn comes_next(schedule: [Int], progress: Progress, step: Size) -> Bool 
 }
 
 pub fn Dispatch.refusal(self, step: Size, time: Int) -> Refusal? {
-  require step < @step_count()
+  require step < @step_count(), not @progress.is_done(step)
 
   // The next step of a valid finish is allowed, unless it waits for others in the same second.
   claim every schedule: List<Int> {
@@ -105,7 +108,6 @@ pub fn Dispatch.refusal(self, step: Size, time: Int) -> Refusal? {
     }
   }
 
-  if @progress.times[step] is some(earlier) { return :already_done(earlier) }
   if time < @progress.now { return :in_the_past }
 
   awaited = @awaited(step)

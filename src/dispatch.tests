@@ -16,8 +16,8 @@ test "each refusal has its reason" {
   expect dispatch.refusal(each(1, 3), 21) == :passes(Deadline { step: 1, time: 20 })
 
   dispatch.record(1, 20)
-  expect dispatch.refusal(1, 20) == :already_done(20)
-  expect dispatch.refusal(start, 20) == :already_done(0)
+  expect dispatch.progress.times[1] == 20
+  expect dispatch.progress.times[start] == 0
   expect dispatch.refusal(3, 19) == :in_the_past
   expect dispatch.record(2, 29) fails :passes(Deadline { step: 2, time: 28 })
   dispatch.record(2, 28)
@@ -84,6 +84,7 @@ test "any run of allowed moves finishes a larger procedure validly" (seed: u64) 
   for _ in 1..sample.step_count {
     var moves = List<(Size, Int)>()
     for step in 0..sample.step_count {
+      if dispatch.progress.is_done(step) { continue }
       for time in dispatch.progress.now..=dispatch.progress.now + 12 {
         if dispatch.refusal(step, time) is none { moves.push((step, time)) }
       }

@@ -14,18 +14,27 @@ pub type Logbook {
   pub readonly held: Map<Size, Entry> = Map(),  // They all have the same time.
   order: List<Size>,
 }
+  // A held step isn't done, so it can be dispatched when its turn comes.
+  claim every step, entry in @held {
+    entry.step == step and @dispatch.progress.times.get(step) is some(none)
+  }
 
-// The entry leaves no valid finish. It may be a held one, whose turn came after the steps in
-// `done`.
+// The entry leaves no valid finish. If it was held, its turn may have come after those in `done`.
 pub data Refused { entry: Entry, refusal: Refusal, done: List<Size> = [] }
 
 pub fn Logbook.new(take table: Table) -> Logbook {
   Logbook { order: links.step_order(table.distances), dispatch: Dispatch(table) }
 }
 
+pub spec fn Logbook.has_logged(self, step: Size) -> Bool {
+  @dispatch.progress.times.get(step) is some(some(_)) or @held.has(step)
+}
+
 // Returns the steps that this dispatches: the entry's own, and then each held one that it releases.
 // There are none if the entry is held itself.
 pub fn Logbook.add(edit self, entry: Entry) -> List<Size> {
+  proved require not @has_logged(entry.step)
+
   if @first_held()?.time != entry.time { @check_nothing_is_held() }
   if @ties_awaited(entry) is not none {
     @hold(entry)
@@ -52,6 +61,8 @@ fn Logbook.ties_awaited(self, entry: Entry) -> List<Size>? {
 }
 
 fn Logbook.hold(edit self, entry: Entry) {
+  proved require not @has_logged(entry.step)
+
   if forecast.obstacle(@dispatch, entry.step, entry.time) is some(refusal) {
     fail Refused { entry, refusal }
   }
@@ -67,6 +78,8 @@ fn Logbook.release(edit self) -> Entry? {
 }
 
 fn Logbook.record(edit self, entry: Entry, edit done: List<Size>) {
+  proved require not @has_logged(entry.step)
+
   @dispatch.record(entry.step, entry.time) catch refusal { fail Refused { entry, refusal, done } }
   done.push(entry.step)
 }

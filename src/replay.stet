@@ -1,7 +1,7 @@
 // Follows a log of actual times, a line at a time, and says what remains after each.
 import ./bounds { start }
 import ./log_reader { LogReader }
-import ./logbook { Entry, Logbook, Refused }
+import ./logbook { Logbook, Refused }
 import ./notation { Notation }
 import ./outlook { Outlook }
 import ./plan { Plan }
@@ -44,8 +44,7 @@ pub fn Replay.follow(edit self, line: [u8], location: Location) -> Text {
   claim if line.utf8() is some(text)
       and text.cut('#').0.words().list() is [_, name]
       and (old @plan).find_step(name) is some(step)
-      and ((old @logbook).dispatch.progress.times.get(step) is some(some(_))
-        or (old @logbook).held.has(step)) {
+      and (old @logbook).has_logged(step) {
     fails Mistake(_)
   }
 

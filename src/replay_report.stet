@@ -54,7 +54,6 @@ pub fn Reporter.violation(self, refused: Refused) -> Text {
 
 fn Reporter.explain(self, refusal: Refusal, step: Size) -> Text {
   match refusal {
-    :already_done(_) => panic("a line for a logged step is a mistake")
     :in_the_past => "the log has already reached {@moment(@now())}"
     :waits_for(steps) => "it waits for {@names(@logbook.missing(step, steps))}"
     :too_early => "its window opens at {@upcoming(forecast.earliest(@logbook.dispatch, step))}"
