@@ -2,13 +2,12 @@
 import unicode
 import ./bounds { Bound }
 import ./conflict
-import ./doubt { Doubt, Move }
+import ./cycles { Move }
+import ./doubt { Doubt }
 import ./plan { Plan }
 
 pub fn text(plan: Plan) -> Text {
-  cycle = conflict.find_cycle(plan.steps.size, plan.bounds)
-    .map(position => Move { bound: plan.bounds[position], cause: :written(position) })
-  cycle_text(plan, "can't be carried out", cycle)
+  cycle_text(plan, "can't be carried out", conflict.find_cycle(plan.steps.size, plan.bounds))
 }
 
 pub fn doubt_text(plan: Plan, doubt: Doubt) -> Text {

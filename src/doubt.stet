@@ -1,6 +1,6 @@
 // Traces a pass that isn't sure back to the written bounds that are to blame.
 import ./bounds { Bound, Expectation }
-import ./conflict { demonstrates_conflict, is_contradiction }
+import ./cycles { Move, is_contradiction }
 
 // Legs in a row lead from a derived bound's `from` to its `to`, and add up to no more than it.
 pub type Leg =
@@ -15,9 +15,6 @@ pub data Doubt {
   legs: List<Leg>,                // These go around a negative cycle.
 }
 
-pub type Cause = written(position: Size) | worst_case(expected: Size)
-pub data Move { bound: Bound, cause: Cause }
-
 // Returns the cycle in the form that a contradiction has, beginning with the lowest step.
 pub fn Doubt.cycle(self) -> List<Move> {
   claim is_contradiction(result.map(move => move.bound))
@@ -25,13 +22,7 @@ pub fn Doubt.cycle(self) -> List<Move> {
   var shown = Map<Size, List<Move>>()
   var moves = @expand(@legs, @bounds.size, edit shown)
   moves.reverse()
-  first = moves.find_min_by(move => move.bound.to) else panic("a cycle has a step")
-  cycle = moves[first..] + moves[..first]
-  if not demonstrates_conflict(cycle.map(move => move.bound)) {
-    panic("the cycle that was found is no conflict")
-  }
-
-  cycle
+  cycles.rotate_and_check(moves)
 }
 
 // Only the first `known` bounds were there when the legs were found.
