@@ -19,7 +19,7 @@ fn cycle_text(plan: Plan, verdict: Str, cycle: [Move]) -> Text {
   for move in cycle {
     (origin, so) = match move.cause {
       :written(position) => (plan.origins[position], meaning(plan, move.bound))
-      :worst_case(step) => (plan.expect_lines[step], worst_case(plan, move.bound))
+      :worst_case(step) => (plan.expect_line(step), worst_case(plan, move.bound))
     }
 
     total -= move.bound.most

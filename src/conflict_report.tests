@@ -107,7 +107,7 @@ test "each row is what its line says, and the rows add up to a conflict" (seed: 
 
 fn doubt_report(source: Str) -> Text? {
   plan = plan_of(source)
-  _ = Guarantee(table_of(source).distances, plan.expectations) catch Doubt(doubt) {
+  _ = Guarantee(table_of(source).distances, plan.expectations()) catch Doubt(doubt) {
     return doubt_text(plan, doubt)
   }
 

@@ -26,7 +26,7 @@ pub fn table_of(text: Str) -> Table {
 
 // Returns none if the pass isn't sure.
 pub fn guarantee_of(text: Str) -> Guarantee? {
-  Guarantee(table_of(text).distances, plan_of(text).expectations) catch doubt.Doubt(_) {
+  Guarantee(table_of(text).distances, plan_of(text).expectations()) catch doubt.Doubt(_) {
     return none
   }
 }

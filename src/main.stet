@@ -77,7 +77,7 @@ fn run(command: Command) -> Exit {
     :compile(files, options) => {
       notation = notation_from(options.start)
       plan = load(files, options.procedure)
-      if not plan.expectations.is_empty() { return print_sure_table(plan, notation) }
+      if not plan.expectations().is_empty() { return print_sure_table(plan, notation) }
       table = compile(plan) else return report_conflict(plan)
       print(table_report.text(plan, table, notation: notation))
       :success
@@ -121,7 +121,7 @@ fn compile(plan: Plan) -> Table? {
 
 fn print_sure_table(plan: Plan, notation: Notation) -> Exit {
   valid = distances.derive(plan.steps.size, plan.bounds) else return report_conflict(plan)
-  found = Guarantee(valid, plan.expectations) catch doubt {
+  found = Guarantee(valid, plan.expectations()) catch doubt {
     print(conflict_report.doubt_text(plan, doubt))
     return :bad_timing
   }

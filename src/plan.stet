@@ -6,18 +6,21 @@ import ./source { Location, Mistake }
 import ./syntax { Gap, Library, Line, start_name }
 import ./seconds { Range }
 
+// The satellite's range for a step, and the `expect` line that gives it.
+data ExpectedStep { expectation: Expectation, line: Line }
+
 pub type Plan {
   pub readonly name: Text,
   pub readonly steps: List<Text> = [],  // An included step has a name such as dump.stop.
   pub readonly bounds: List<Bound> = [],
   pub readonly origins: List<Line> = [],  // The line that each bound came from.
-  pub readonly expectations: List<Expectation> = [],
-  pub readonly expect_lines: Map<Size, Line> = Map(),  // The line of each expected step.
+  expected: Map<Size, ExpectedStep> = Map(),
   numbers: Map<Text, Size> = Map(),
 }
   claim @origins.size == @bounds.size
   claim every bound in @bounds { bound.from < @steps.size and bound.to < @steps.size }
   claim every bound in @bounds { not bound.is_derived }
+  claim every step, each in @expected { each.expectation.step == step }
 
   // Each name has one number, and each number has one name.
   claim every name, step in @numbers { step < @steps.size and @steps[step] == name }
@@ -56,6 +59,12 @@ pub fn Plan.new(library: Library, name: Str) -> Plan {
 }
 
 pub fn Plan.find_step(self, name: Str) -> Size? { @numbers.get(name) }
+
+pub fn Plan.expectations(self) -> List<Expectation> { @expected.map((_, each) => each.expectation) }
+
+pub fn Plan.is_expected(self, step: Size) -> Bool { @expected.has(step) }
+
+pub fn Plan.expect_line(self, step: Size) -> Line { @expected[step].line }
 
 // Adds the last procedure in `chain`, where each includes the next. Every level shares `chain` and
 // `prefix`, since a copy for each of 10,000 levels would take gigabytes.
@@ -172,8 +181,7 @@ fn Plan.add_gap(edit self, gap: Gap, prefix: Str, line: Line) {
   if gap.range.latest is some(most) { @add_bound(Bound { from: anchor, to: step, most }, line) }
   if line.statement is :expected(_) {
     Range { earliest: some(least), latest: some(most) } = gap.range else panic("it has both ends")
-    @expectations.push(Expectation { step, anchor, least, most })
-    @expect_lines[step] = line
+    @expected[step] = ExpectedStep { expectation: Expectation { step, anchor, least, most }, line }
   }
 }
 

@@ -146,7 +146,7 @@ test "an expect line is a step and a gap, in each copy" {
   expect plan.described().filter(bound => bound.contains("one.stop"))
     == ["6: start - one.stop <= 0", "6: one.begin - one.stop <= -3", "6: one.stop - one.begin <= 4"]
 
-  expect plan.expectations == [
+  expect plan.expectations() == [
     Expectation { step: 2, anchor: 3, least: 3, most: 4 },
     Expectation { step: 3, anchor: 0, least: 1, most: 2 },
     Expectation { step: 4, anchor: 5, least: 3, most: 4 },

@@ -22,10 +22,11 @@ pub type Replay {
 pub data Violation { report: Text }
 
 pub fn Replay.new(take plan: Plan, take table: Table, notation: Notation = Notation {}) -> Replay {
-  outlook: Outlook? = if plan.expectations.is_empty() {
+  expectations = plan.expectations()
+  outlook: Outlook? = if expectations.is_empty() {
     none
   } else {
-    Outlook(table.distances, plan.expectations)
+    Outlook(table.distances, expectations)
   }
 
   logbook = Logbook(table)

@@ -32,7 +32,7 @@ fn Reporter.status(self, row: Row, deadline: Deadline?) -> Text {
     return "waits for {@plan.steps[next.step]}"
   }
 
-  if @plan.expect_lines.has(row.step) { return "expected" }
+  if @plan.is_expected(row.step) { return "expected" }
   if row.first_chance > row.window.earliest {
     "ready from {@upcoming(row.first_chance)}"
   } else {

@@ -23,7 +23,7 @@ pub fn text(
   notation: Notation = Notation {},
 ) -> Text {
   order = links.step_order(table.distances)
-  rows = rows_of(table, order, plan.expectations, hold_offs)
+  rows = rows_of(table, order, plan.expectations(), hold_offs)
   var lines: List<List<Text>> = [["step", "window", "gaps"]], gap_count = 0
   for step in order {
     if step == start { continue }
