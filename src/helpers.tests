@@ -1,4 +1,4 @@
-import ./distances
+import ./distances { Distances }
 import ./guarantee { Guarantee }
 import ./nested { Nested }
 import ./plan { Plan }
@@ -19,10 +19,11 @@ pub fn plan_of_files(source: Nested) -> Plan {
   Plan(library, source.top)
 }
 
-pub fn table_of(text: Str) -> Table {
-  plan = plan_of(text)
-  Table(distances.derive(plan.steps.size, plan.bounds) else panic("the timing is possible"))
+pub fn valid_distances(plan: Plan) -> Distances {
+  distances.derive(plan.steps.size, plan.bounds) else panic("the timing is possible")
 }
+
+pub fn table_of(text: Str) -> Table { Table(valid_distances(plan_of(text))) }
 
 // Returns none if the pass isn't sure.
 pub fn guarantee_of(text: Str) -> Guarantee? {

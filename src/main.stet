@@ -2,17 +2,16 @@
 import cli
 import io
 import system
-import ./bounds { meets_all }
+import ./bounds { Expectation, meets_all }
 import ./conflict_report
 import ./distances
-import ./guarantee { Guarantee }
+import ./doubt { Doubt }
 import ./notation { Notation, not_a_clock_time, parse_clock }
 import ./plan { Plan }
 import ./replay { Replay, Violation }
 import ./source { Location, Mistake }
 import ./sure_table { SureTable }
 import ./syntax { Library }
-import ./table { Table }
 import ./table_report
 
 // Compiles a satellite pass procedure's timing constraints to a dispatch table.
@@ -53,6 +52,7 @@ table Exit    | code: u8 {
 }
 
 type ChoiceError = no_procedures | unknown(Text)
+type TimingError = contradiction | doubt(Doubt)
 type InvalidStart { text: Text }
 type OutputError { cause: io.Error }
 
@@ -77,16 +77,17 @@ fn run(command: Command) -> Exit {
     :compile(files, options) => {
       notation = notation_from(options.start)
       plan = load(files, options.procedure)
-      if not plan.expectations().is_empty() { return print_sure_table(plan, notation) }
-      table = compile(plan) else return report_conflict(plan)
-      print(table_report.text(plan, table, notation: notation))
+      sure = compile(plan, plan.expectations()) catch e { return report_cycle(plan, e) }
+      print(table_report.text(plan, sure, notation))
       :success
     }
     :replay(files, options) => {
       notation = notation_from(options.start)
       plan = load(files, options.procedure)
-      table = compile(plan) else return report_conflict(plan)
-      follow_log(Replay(plan, table, notation), options.log)
+
+      // A log is followed as if each `expect` were a plain step and gap.
+      plain = compile(plan, expectations: []) catch e { return report_cycle(plan, e) }
+      follow_log(Replay(plan, take plain.table, notation), options.log)
     }
   }
 }
@@ -106,29 +107,22 @@ fn load(files: [cli.File], procedure: Text?) -> Plan {
   Plan(library, name)
 }
 
-// Returns none if the plan's timing is contradictory.
-fn compile(plan: Plan) -> Table? {
-  claim if result is some(table) {
-    table.distances.step_count == plan.steps.size and table.distances.bounds == plan.bounds
+// Returns a table that holds up whatever times the satellite picks for the `expectations`.
+fn compile(plan: Plan, expectations: [Expectation]) -> SureTable {
+  claim if succeeds and expectations.is_empty() {
+    result.table.distances.step_count == plan.steps.size
+      and result.table.distances.bounds == plan.bounds
   }
 
+  // Timing that can be met is never called contradictory, and only the satellite can cause a doubt.
   claim every schedule: List<Int> {
-    if schedule.size == plan.steps.size and meets_all(schedule, plan.bounds) { result is not none }
+    if schedule.size == plan.steps.size and meets_all(schedule, plan.bounds) {
+      succeeds or (fails :doubt(_) and not expectations.is_empty())
+    }
   }
 
-  Table(try distances.derive(plan.steps.size, plan.bounds))
-}
-
-fn print_sure_table(plan: Plan, notation: Notation) -> Exit {
-  valid = distances.derive(plan.steps.size, plan.bounds) else return report_conflict(plan)
-  found = Guarantee(valid, plan.expectations()) catch doubt {
-    print(conflict_report.doubt_text(plan, doubt))
-    return :bad_timing
-  }
-
-  sure = SureTable(found)
-  print(table_report.text(plan, sure.table, sure.hold_offs, notation))
-  :success
+  valid = distances.derive(plan.steps.size, plan.bounds) else fail TimingError.contradiction
+  SureTable(valid, expectations) catch doubt { fail TimingError.doubt(doubt) }
 }
 
 // Answers each line as it arrives, so that an operator can type them during a pass. For the same
@@ -160,8 +154,12 @@ fn report_mistake(mistake: Mistake) -> Exit {
   complain(:bad_input, "{mistake.location.text()}: {mistake.message}")
 }
 
-fn report_conflict(plan: Plan) -> Exit {
-  print(conflict_report.text(plan))
+fn report_cycle(plan: Plan, error: TimingError) -> Exit {
+  print(match error {
+    :contradiction => conflict_report.text(plan)
+    :doubt(doubt) => conflict_report.doubt_text(plan, doubt)
+  })
+
   :bad_timing
 }
 

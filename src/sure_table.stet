@@ -1,11 +1,20 @@
-// Reduces a guarantee to the links and hold-offs that a dispatcher needs.
+// Finds the links and hold-offs that a dispatcher needs to keep a pass sure.
+import ./bounds { Expectation }
+import ./distances { Distances }
 import ./guarantee { Guarantee }
 import ./hold_offs { HoldOff }
 import ./table { Table }
 
-pub type SureTable { pub readonly table: Table, pub readonly hold_offs: List<HoldOff> }
+pub data SureTable { table: Table, hold_offs: List<HoldOff> }
 
-pub fn SureTable.new(guarantee: Guarantee) -> SureTable {
+// Fails with a Doubt if the pass isn't sure.
+pub fn SureTable.new(take valid: Distances, expectations: [Expectation]) -> SureTable {
+  // With no expected step, every valid finish is sure.
+  if expectations.is_empty() { return SureTable { table: Table(valid), hold_offs: [] } }
+  reduce(Guarantee(valid, expectations))
+}
+
+fn reduce(guarantee: Guarantee) -> SureTable {
   distances = guarantee.distances
   kept = hold_offs.reduce(distances, guarantee.hold_offs)
 

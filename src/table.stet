@@ -19,7 +19,8 @@ pub type Table { pub readonly distances: Distances, pub readonly links: List<Lin
 
 // A link is only left out in favor of two that were settled before it, so two links can never each
 // be dropped for the other. That makes any order safe, and link_order's makes the table small.
-// The links between the `given` pairs are kept anyway, so they're settled first.
+// The links between the `given` pairs are kept anyway, so they're settled first. The satellite
+// does the `expected` steps without waiting, so no detour through one can replace a bare wait.
 pub fn Table.new(
   take distances: Distances,
   given: [(Size, Size)] = [],

@@ -6,6 +6,7 @@ import ./links
 import ./notation { Notation }
 import ./plan { Plan }
 import ./seconds { Range }
+import ./sure_table { SureTable }
 import ./table { Table }
 
 // What the table says about one step. A link between two steps goes in the row of the later one.
@@ -16,12 +17,8 @@ data Row {
   hold_offs: List<HoldOff> = [],
 }
 
-pub fn text(
-  plan: Plan,
-  table: Table,
-  hold_offs: [HoldOff] = [],
-  notation: Notation = Notation {},
-) -> Text {
+pub fn text(plan: Plan, sure: SureTable, notation: Notation = Notation {}) -> Text {
+  SureTable { table, hold_offs } = sure
   order = links.step_order(table.distances)
   rows = rows_of(table, order, plan.expectations(), hold_offs)
   var lines: List<List<Text>> = [["step", "window", "gaps"]], gap_count = 0

@@ -1,11 +1,17 @@
 import random
+import ./doubt { Doubt }
 import ./game { Game }
-import ./helpers { guarantee_of, plan_of, table_of }
+import ./helpers { plan_of, table_of, valid_distances }
 import ./model { Pass, Sample }
 import ./scheduler { Scheduler }
-import ./sure_table { SureTable }
 
-fn printed(source: Str) -> Text { text(plan_of(source), table_of(source)) }
+fn printed_if_sure(source: Str) -> Text? {
+  plan = plan_of(source)
+  sure = SureTable(valid_distances(plan), plan.expectations()) catch Doubt(_) { return none }
+  text(plan, sure)
+}
+
+fn printed(source: Str) -> Text { printed_if_sure(source) else panic("it's sure") }
 
 test "steps are in order of time, and each gap is under its later step" {
   source = """
@@ -116,11 +122,6 @@ test "a scheduler who overlooks any end of a printed gap can go wrong" (seed: u6
   }
 }
 
-fn printed_if_sure(source: Str) -> Text? {
-  sure = SureTable(try guarantee_of(source))
-  text(plan_of(source), sure.table, sure.hold_offs)
-}
-
 const sweep = "procedure p\nstep sweep\nexpect lock 2s..45s after sweep\nstep record\n"
 
 test "a gap that lapses is shown once, for the first step that it holds off" {
@@ -148,7 +149,7 @@ test "an expected step's own gap replaces one to a step that moves with its anch
 
 test "an order that passes through an expected step is kept, though the satellite goes first" {
   source = "procedure p\nstep s1\nexpect s2 2..9 after start\nstep s3\n"
-  output = printed_if_sure(source + "s1 0.. before s2\ns3 0.. after s2") else panic("it's sure")
+  output = printed(source + "s1 0.. before s2\ns3 0.. after s2")
   expect Scheduler(output).after(2, 2).moves(9) == [(1, 2)]
 }
 
@@ -196,6 +197,6 @@ test "steps that hold off don't each get a gap to every step that follows the sa
     source.add("step s{index}\ns{index} 1s..30s after lock\ns{index} ..70s after start\n")
   }
 
-  output = printed_if_sure(source) else panic("it's sure")
+  output = printed(source)
   expect output.lines()[0] == "p: 23 steps, 31 gaps kept"
 }
