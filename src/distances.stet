@@ -118,7 +118,8 @@ pub fn derive(step_count: Size, bounds: [Bound]) -> Distances? {
 
 pub fn Distances.between(self, from: Size, to: Size) -> Int? { @rows[from][to] }
 
-pub fn Distances.bound(self, from: Size, to: Size) -> Bound {
+// Returns the distance from one step to another as a derived bound. There has to be a limit.
+pub fn Distances.tightest_bound(self, from: Size, to: Size) -> Bound {
   Bound { from, to, most: @rows[from][to] else panic("there's a limit"), is_derived: true }
 }
 
@@ -134,8 +135,14 @@ pub fn Distances.implies(self, bound: Bound) -> Bool {
   @rows[bound.from][bound.to] is some(known) and known <= bound.most
 }
 
-// Adds a derived bound to the list, unless it's implied.
-pub fn Distances.collect(self, edit news: List<Bound>, from: Size, to: Size, most: Int) {
+// Adds a derived bound to `news`, unless the distances already imply it.
+pub fn Distances.push_unless_implied(
+  self,
+  edit news: List<Bound>,
+  from: Size,
+  to: Size,
+  most: Int,
+) {
   bound = Bound { from, to, most, is_derived: true }
   if not @implies(bound) { news.push(bound) }
 }

@@ -23,7 +23,7 @@ pub type Guarantee {
   claim every lateness in @latenesses { allows_for_late(@distances, @expectations, lateness) }
   claim every lateness in @latenesses {
     every step in 0..@distances.step_count {
-      hold_offs.allow_for(@hold_offs, @distances, lateness, step)
+      hold_offs.are_enough(@hold_offs, @distances, lateness, step)
     }
   }
 
@@ -31,6 +31,7 @@ pub type Guarantee {
     any lateness in @latenesses { hold_off.comes_from(lateness) }
   }
 
+// Whatever has to come before the expected step is in time, even if that comes at its earliest.
 pub spec fn allows_for_early(distances: Distances, early: Expectation) -> Bool {
   max(early.step, early.anchor) < distances.step_count and every step in 0..distances.step_count {
     if distances.between(early.step, step) is some(most) and most < 0 {
@@ -39,6 +40,7 @@ pub spec fn allows_for_early(distances: Distances, early: Expectation) -> Bool {
   }
 }
 
+// Each step allows for the expected one's latest time, or else comes no sooner than its first.
 pub spec fn allows_for_late(distances: Distances, all: [Expectation], lateness: Lateness) -> Bool {
   lateness.is_complete(distances, all) and every step in 0..distances.step_count {
     if lateness.to_anchor[step] is some(most) {
@@ -47,9 +49,13 @@ pub spec fn allows_for_late(distances: Distances, all: [Expectation], lateness: 
   }
 }
 
+// Tightens the distances until they allow for every choice that the satellite has.
 type Search {
   distances: Distances,
   expectations: List<Expectation>,
+
+  // Why each bound was added, by its position in `distances.bounds`. If the pass turns out not to
+  // be sure, these lead back to the lines that are to blame.
   reasons: Map<Size, List<Leg>> = Map(),
 }
   claim are_among(@expectations, @distances.step_count)
@@ -99,6 +105,8 @@ fn Search.hold_offs(self, latenesses: [Lateness]) -> List<HoldOff> {
   found
 }
 
+// Applies the rules for early and late steps until neither has a bound to add, since each one's
+// bounds may call for more of the other's. Returns each expected step's lateness at that point.
 fn Search.settle(edit self) -> List<Lateness> {
   claim @expectations == old @expectations
   claim if fails { is_hopeless(old @distances, @expectations) }
@@ -120,10 +128,10 @@ fn Search.settle(edit self) -> List<Lateness> {
     }
   }
 
-  @allow_for_early_steps()
+  @tighten_for_early_steps()
   loop {
     if settled_latenesses(@distances, @expectations) is some(settled) { return settled }
-    @allow_for_late_steps()
+    @tighten_for_late_steps()
   }
 }
 
@@ -150,7 +158,7 @@ fn settled_latenesses(distances: Distances, all: [Expectation]) -> List<Lateness
 
 // Deadlines travel back in time. So, as in Morris's cubic algorithm, a step is put off until after
 // each one whose anchor it delays by being late. In another order, each could take its own round.
-fn Search.allow_for_late_steps(edit self) {
+fn Search.tighten_for_late_steps(edit self) {
   proved require every early in @expectations { allows_for_early(@distances, early) }
   claim @expectations == old @expectations
   claim if fails { is_hopeless(old @distances, @expectations) }
@@ -177,11 +185,12 @@ fn Search.allow_for_late_steps(edit self) {
     news = late_bounds(@distances, all, lateness)
     if news.is_empty() { continue }
     @add_late_bounds(lateness, news)
-    @allow_for_early_steps()
+    @tighten_for_early_steps()
   }
 }
 
-fn Search.allow_for_early_steps(edit self) {
+// One step's bounds may call for more of another's, so this goes around until none is new.
+fn Search.tighten_for_early_steps(edit self) {
   claim @expectations == old @expectations
   claim if fails { is_hopeless(old @distances, @expectations) }
   claim if succeeds { loses_nothing(old @distances, @distances, @expectations) }
@@ -235,7 +244,7 @@ fn early_bounds(
         }
       }
 
-      distances.collect(edit found, early.anchor, step, early.least + most)
+      distances.push_unless_implied(edit found, early.anchor, step, early.least + most)
     }
   }
 
@@ -268,7 +277,7 @@ fn late_bounds(distances: Distances, all: [Expectation], lateness: Lateness) -> 
   var found = List<Bound>()
   for step, to_anchor in lateness.to_anchor {
     most = max(to_anchor else continue, -late.least)
-    distances.collect(edit found, step, late.anchor, most)
+    distances.push_unless_implied(edit found, step, late.anchor, most)
   }
 
   distances.tightest_first(found)
@@ -283,7 +292,7 @@ fn Search.add_early_bounds(edit self, early: Expectation, news: [Bound]) {
     invariant loses_nothing(old @distances, @distances, @expectations)
 
     if @distances.implies(bound) { continue }
-    rest = @distances.bound(early.step, bound.to)
+    rest = @distances.tightest_bound(early.step, bound.to)
     @add(bound, [:early(early), if rest.most < 0 { :path(rest) } else { :written_order(rest) }])
   }
 }
@@ -300,13 +309,14 @@ fn Search.add_late_bounds(edit self, lateness: Lateness, news: [Bound]) {
   }
 }
 
+// Fails with a Doubt if the bound contradicts those so far. Its reason is then part of the cycle.
 fn Search.add(edit self, bound: Bound, take reason: List<Leg>) {
   proved require is_needed(bound, @distances, @expectations)
   claim if fails { is_hopeless(old @distances, @expectations) }
   claim if succeeds { loses_nothing(old @distances, @distances, @expectations) }
 
   if @distances.contradicts(bound) {
-    reason.push(:path(@distances.bound(bound.to, bound.from)))
+    reason.push(:path(@distances.tightest_bound(bound.to, bound.from)))
     fail Doubt { bounds: @distances.bounds, reasons: @reasons, legs: reason }
   }
 

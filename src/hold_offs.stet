@@ -36,7 +36,7 @@ pub proof fn is_needed_if_late(
 pub fn of(distances: Distances, latenesses: [Lateness]) -> List<HoldOff> {
   proved require every lateness in latenesses { lateness.fits(distances) }
   claim every lateness in latenesses {
-    every step in 0..distances.step_count { allow_for(result, distances, lateness, step) }
+    every step in 0..distances.step_count { are_enough(result, distances, lateness, step) }
   }
 
   claim every hold_off in result {
@@ -53,7 +53,8 @@ pub fn of(distances: Distances, latenesses: [Lateness]) -> List<HoldOff> {
   found
 }
 
-pub spec fn allow_for(
+// Says whether the step has any hold-off that it needs in case of that lateness.
+pub spec fn are_enough(
   all: [HoldOff],
   distances: Distances,
   lateness: Lateness,
@@ -115,7 +116,7 @@ fn missing_waits(distances: Distances, exact: Distances, from: Size) -> List<Bou
   var found = List<Bound>()
   for to in 0..distances.step_count {
     if exact.between(from, to) is some(most) and most < 0 {
-      distances.collect(edit found, from, to, most)
+      distances.push_unless_implied(edit found, from, to, most)
     }
   }
 
@@ -155,7 +156,7 @@ fn HoldOff.bounds(self, distances: Distances, expectations: [Expectation]) -> Li
   for to in 0..distances.step_count {
     if_lapsed = distances.between(@unless, to) else continue
     if_kept = (distances.between(@anchor, to) else continue) - @least
-    distances.collect(edit found, @step, to, max(if_lapsed, if_kept))
+    distances.push_unless_implied(edit found, @step, to, max(if_lapsed, if_kept))
   }
 
   distances.tightest_first(found)

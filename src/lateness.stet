@@ -121,9 +121,9 @@ fn Lateness.delays(self, step: Size) -> Bool { @to_anchor[step] is some(most) an
 pub fn Lateness.reason(self, distances: Distances, from: Size) -> List<Leg> {
   var legs = List<Leg>(), step = from
   while @first_early[step] is some(early) {
-    legs.append([:path(distances.bound(step, early.anchor)), :early(early)])
+    legs.append([:path(distances.tightest_bound(step, early.anchor)), :early(early)])
     step = early.step
   }
 
-  legs + [:path(distances.bound(step, @late.step)), :late(@late)]
+  legs + [:path(distances.tightest_bound(step, @late.step)), :late(@late)]
 }

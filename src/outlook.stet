@@ -23,8 +23,8 @@ pub fn Outlook.advance(edit self, progress: Progress) {
 fn new_bounds(distances: Distances, progress: Progress) -> List<Bound> {
   var found = List<Bound>()
   for step, done_at in progress.times {
-    distances.collect(edit found, step, start, -progress.time_or_now(step))
-    if done_at is some(time) { distances.collect(edit found, start, step, time) }
+    distances.push_unless_implied(edit found, step, start, -progress.time_or_now(step))
+    if done_at is some(time) { distances.push_unless_implied(edit found, start, step, time) }
   }
 
   distances.tightest_first(found)
