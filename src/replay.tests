@@ -19,18 +19,35 @@ const procedure = """
 
 fn begun(text: Str) -> Replay { Replay(plan_of(text), table_of(text)) }
 
+fn begun_at(start_time: Int, text: Str) -> Replay {
+  Replay(plan_of(text), table_of(text), Notation { start: start_time })
+}
+
+fn log_line(step: Size, time: Int) -> Text { "{time} {model.step_name(step)}" }
+
 fn Replay.enter(edit self, line: Str) -> Text { @follow(line, Location { file: "log", line: 1 }) }
+
+type Verdict = accepted | mistake | violation
+data Answer { verdict: Verdict, text: Text }
+
+// Like `enter`, but for a line that may be refused.
+fn Replay.answer(edit self, line: Str) -> Answer {
+  text = @enter(line) catch e {
+    return match e {
+      Mistake(mistake) => Answer { verdict: :mistake, text: "mistake: {mistake.message}" }
+      Violation(violation) => Answer { verdict: :violation, text: violation.report }
+    }
+  }
+
+  Answer { verdict: :accepted, text }
+}
 
 // Returns why the log was stopped, or else its closing line.
 fn ending(log: Str) -> Text {
   var replay = begun(procedure)
   for line in log.lines() {
-    _ = replay.enter(line) catch e {
-      return match e {
-        Mistake(mistake) => "mistake: {mistake.message}"
-        Violation(violation) => violation.report.trim_prefix("log:1: ").trim()
-      }
-    }
+    answer = replay.answer(line)
+    if answer.verdict != :accepted { return answer.text.trim_prefix("log:1: ").trim() }
   }
 
   replay.closing().trim()
@@ -222,13 +239,8 @@ test "each screen has exactly the usable windows, the ready steps and the next d
   while not pass.pending.is_empty() {
     (step, time) = rng.choice(pass.moves(pass.now + 9)) else panic("the pass is stuck")
     pass = pass.after(step, time)
-    check_screen(replay.enter("{time} {model.step_name(step)}"), pass, step)
+    check_screen(replay.enter(log_line(step, time)), pass, step)
   }
-}
-
-fn Replay.accepts(edit self, step: Size, time: Int) -> Bool {
-  _ = @enter("{time} {model.step_name(step)}") catch Violation(_) { return false }
-  true
 }
 
 // Tries every line, and goes on with one that was accepted, which may be ahead of its turn.
@@ -240,19 +252,20 @@ test "a replay stops at just the first line that leaves no valid finish" (seed: 
     for step in 0..sample.step_count {
       for time in max(pass.now - 1, 0)..=pass.now + 5 {
         var trial = copy replay
+        verdict = trial.answer(log_line(step, time)).verdict
         if not pass.pending.has(step) {
-          expect trial.accepts(step, time) fails Mistake { .. }
-          continue
+          expect verdict == :mistake
+        } else if pass.after(step, time).finishes.is_possible() {
+          expect verdict == :accepted
+          lines.push((step, time))
+        } else {
+          expect verdict == :violation
         }
-
-        is_right = pass.after(step, time).finishes.is_possible()
-        expect trial.accepts(step, time) == is_right
-        if is_right { lines.push((step, time)) }
       }
     }
 
     (step, time) = rng.choice(lines) else panic("the pass is stuck")
-    expect replay.accepts(step, time)
+    _ = replay.enter(log_line(step, time))
     pass = pass.after(step, time)
   }
 
@@ -298,17 +311,17 @@ test "whatever has been logged, replay only asks for steps that haven't" (seed: 
     while not pass.pending.is_empty() {
       (step, time) = rng.choice(pass.right_lines(pass.now + 4)) else panic("the pass is stuck")
       pass = pass.after(step, time)
-      var said = replay.enter("{time} {model.step_name(step)}")
+      var said = replay.enter(log_line(step, time))
 
       // Whatever comes next may be refused, and so may the end of the log.
       said.add(replay.closing() catch e { e.report })
       expect asked_for(said).all(other => pass.pending.has(other))
       for next in pass.pending {
         var trial = copy replay
-        _ = trial.enter("{time} {model.step_name(next)}") catch Violation(violation) {
-          expect asked_for(violation.report).all(other => pass.pending.has(other))
-          continue
-        }
+        answer = trial.answer(log_line(next, time))
+        if answer.verdict == :accepted { continue }
+        expect answer.verdict == :violation
+        expect asked_for(answer.text).all(other => pass.pending.has(other))
       }
     }
   }
@@ -345,7 +358,7 @@ test "a screen takes in every line so far, in whatever order the ties came" (see
     while not pass.pending.is_empty() {
       (step, time) = rng.choice(pass.right_lines(pass.now + 4)) else panic("the pass is stuck")
       pass = pass.after(step, time)
-      answer = replay.enter("{time} {model.step_name(step)}")
+      answer = replay.enter(log_line(step, time))
       if answer.contains("is held") { continue }
 
       lines = answer.lines()
@@ -400,16 +413,6 @@ fn check_sure_screen(screen: Str, whole: Game, times: [Int?], finishes: [List<In
   }
 }
 
-// Returns what's printed for the line, and whether the replay goes on.
-fn Replay.answer(edit self, step: Size, time: Int) -> (Text, Bool) {
-  (@enter("{time} {model.step_name(step)}"), true) catch e {
-    match e {
-      Mistake(mistake) => (mistake.message, true)
-      Violation(violation) => (violation.report, false)
-    }
-  }
-}
-
 // Any line that leaves a valid finish may come, so ties are in any order, and risks come and go.
 test "a screen shows just the sure finishes, or is a plain one that says it's at risk" (seed: u64) {
   var rng = random.new(seed)
@@ -431,8 +434,8 @@ test "a screen shows just the sure finishes, or is a plain one that says it's at
       (step, time) = rng.choice(pass.right_lines(game.last_second)) else break
       pass = pass.after(step, time)
       times[step] = time
-      screen = replay.answer(step, time).0
-      plain_screen = plain.answer(step, time).0
+      screen = replay.answer(log_line(step, time)).text
+      plain_screen = plain.answer(log_line(step, time)).text
     }
 
     expect replay.closing().starts_with("Finished")
@@ -447,17 +450,19 @@ test "lines are accepted, held and refused as if each expect were a step and a g
     for step in 0..whole.sample.step_count {
       for time in 0..=game.last_second + 1 {
         var trial = copy replay, plain_trial = copy plain
-        (said, goes_on) = trial.answer(step, time)
-        (plain_said, plain_goes_on) = plain_trial.answer(step, time)
-        expect goes_on == plain_goes_on
-        if not goes_on or plain_said.contains("is held") or not pass.pending.has(step) {
+        said = trial.answer(log_line(step, time))
+        plain_said = plain_trial.answer(log_line(step, time))
+        expect said.verdict == plain_said.verdict
+        is_held = plain_said.text.contains("is held")
+        if said.verdict != :accepted or is_held or not pass.pending.has(step) {
           expect said == plain_said
         }
       }
     }
 
     pass = pass.after(next, next_time)
-    expect replay.accepts(next, next_time) and plain.accepts(next, next_time)
+    _ = replay.enter(log_line(next, next_time))
+    _ = plain.enter(log_line(next, next_time))
   }
 }
 
@@ -483,10 +488,6 @@ test "a sure screen names a wait that only being sure calls for" {
 test "a pass is judged at the latest time that a log can have" {
   var replay = begun(sweep + "mine -20s.. after lock")
   expect replay.enter("1000000000000000000 sweep").contains("ready from 1000000000000000025s")
-}
-
-fn begun_at(start_time: Int, text: Str) -> Replay {
-  Replay(plan_of(text), table_of(text), Notation { start: start_time })
 }
 
 fn clock_of(time: Int) -> Text {
@@ -520,14 +521,16 @@ test "with a start, a log in seconds gets the same answers, with each time on th
     for step in 0..whole.sample.step_count {
       for time in 0..=game.last_second + 1 {
         var trial = copy replay, plain_trial = copy plain
-        (said, goes_on) = trial.answer(step, time)
-        (plain_said, plain_goes_on) = plain_trial.answer(step, time)
-        expect (words_of(said), goes_on) == (words_of(plain_said, start_time), plain_goes_on)
+        said = trial.answer(log_line(step, time))
+        plain_said = plain_trial.answer(log_line(step, time))
+        expect said.verdict == plain_said.verdict
+        expect words_of(said.text) == words_of(plain_said.text, start_time)
       }
     }
 
     pass = pass.after(next, next_time)
-    expect replay.accepts(next, next_time) and plain.accepts(next, next_time)
+    _ = replay.enter(log_line(next, next_time))
+    _ = plain.enter(log_line(next, next_time))
   }
 
   expect words_of(replay.closing()) == words_of(plain.closing(), start_time)
@@ -558,16 +561,6 @@ test "a screen counts days from its own heading" {
   expect replay.enter("35 a").lines()[..2] == ["00:00:35 a", "  b  00:00:30..00:00:40+1d  ready"]
 }
 
-// Returns what's printed for the line, however it's taken.
-fn Replay.reply(edit self, line: Str) -> Text {
-  @enter(line) catch e {
-    match e {
-      Mistake(mistake) => "mistake: {mistake.message}"
-      Violation(violation) => violation.report
-    }
-  }
-}
-
 test "a line for start or for a logged step leaves the pass as it was, whatever its time" (
   seed: u64,
 ) {
@@ -578,7 +571,7 @@ test "a line for start or for a logged step leaves the pass as it was, whatever 
     for (name, done_at) in logged {
       for time in [done_at, pass.now, pass.now + 1, rng.below(86_400)] {
         for form in ["{time}", clock_of(time)] {
-          expect replay.reply("{form} {name}")
+          expect replay.answer("{form} {name}").text
             == "mistake: `{name}` already happened at {clock_of(done_at)}"
         }
       }
@@ -587,7 +580,7 @@ test "a line for start or for a logged step leaves the pass as it was, whatever 
     (step, time) = rng.choice(pass.right_lines(pass.now + 4)) else break
     pass = pass.after(step, time)
     logged.push((model.step_name(step), time))
-    expect replay.answer(step, time) == undisturbed.answer(step, time)
+    expect replay.answer(log_line(step, time)) == undisturbed.answer(log_line(step, time))
   }
 
   expect replay.closing().starts_with("Finished")
@@ -608,12 +601,12 @@ test "a clock time gets the answer that its seconds would, unless it's before th
       for time in -3..=pass.now + 5 {
         var trial = copy replay, in_seconds = copy replay
         (clock, name) = (clock_of(86_400 + start_time + time), model.step_name(step))
-        expect trial.reply("{clock} {name}")
+        expect trial.answer("{clock} {name}").text
           == if time < 0 and pass.pending.has(step) {
             "mistake: `{clock}` is {-time}s before the start, which was at {clock_of(start_time)}"
               + advice
           } else {
-            in_seconds.reply("{max(time, 0)} {name}")
+            in_seconds.answer("{max(time, 0)} {name}").text
           }
       }
     }
@@ -667,7 +660,7 @@ test "a clock time goes by the screen, then by the plain one, and then by the la
       edges = offers.flat_map(offer => [offer.opens - 1, offer.opens, offer.due, offer.due + 1])
       for time in edges + [offers[0].opens + rng.below(86_400)] {
         var trial = copy replay, in_seconds = copy replay
-        said = trial.reply("{clock_of(86_400 + origin + time)} {name}")
+        said = trial.answer("{clock_of(86_400 + origin + time)} {name}").text
         if offers[0].is_ready and offers[0].opens <= time <= offers[0].due {
           expect trial.logbook.dispatch.progress.is_done(step)
         }
@@ -681,7 +674,7 @@ test "a clock time goes by the screen, then by the plain one, and then by the la
         if meant < 0 {
           expect said.contains("{-meant}s before the start") and said.ends_with("in seconds")
         } else {
-          expect said == in_seconds.reply("{meant} {name}")
+          expect said == in_seconds.answer("{meant} {name}").text
           expect trial.logbook.dispatch.progress == in_seconds.logbook.dispatch.progress
           expect trial.logbook.held == in_seconds.logbook.held
         }
@@ -689,8 +682,10 @@ test "a clock time goes by the screen, then by the plain one, and then by the la
     }
 
     pass = pass.after(next, next_time)
-    expect replay.accepts(next, next_time * unit)
-    for index, edit twin in twins { answers[index] = twin.answer(next, next_time * unit).0 }
+    _ = replay.enter(log_line(next, next_time * unit))
+    for index, edit twin in twins {
+      answers[index] = twin.answer(log_line(next, next_time * unit)).text
+    }
   }
 }
 
@@ -704,10 +699,10 @@ test "a clock time is taken on the day when its step can be done" {
 
 test "a window with no deadline doesn't make tomorrow of a time before the start" {
   var replay = begun_at(10, "procedure p\nstep a")
-  expect replay.reply("23:59:50 a")
+  expect replay.answer("23:59:50 a").text
     == "mistake: `23:59:50` is 20s before the start, which was at 00:00:10{advice}"
-  expect replay.reply("12:00:11 a").starts_with("mistake: `12:00:11` is 43199s before")
-  expect replay.reply("12:00:10 a") == "12:00:10 a\n\n"
+  expect replay.answer("12:00:11 a").text.starts_with("mistake: `12:00:11` is 43199s before")
+  expect replay.answer("12:00:10 a").text == "12:00:10 a\n\n"
 }
 
 test "a deadline that's a day away takes in every clock time, at its first moment" {
@@ -720,7 +715,7 @@ test "a deadline that's a day away takes in every clock time, at its first momen
 test "with no deadline, the first 12 hours count, of the plain window and then the sure one" {
   var replay = begun_at(0, "procedure p\nstep a\nexpect e 1m..999m after a\ne 601m.. after start")
   expect replay.opening().contains("a  10:00:00..  ready")
-  expect replay.reply("22:00:01 a").ends_with(advice)
+  expect replay.answer("22:00:01 a").text.ends_with(advice)
   hours = each(0, 13, 22)
   _ = replay.enter("{clock_of(hours * 3600)} a")
   expect replay.logbook.dispatch.progress.now == hours * 3600
@@ -741,6 +736,6 @@ test "a clock time is taken on the day of a held step" {
 test "a clock time can't pass the latest time that a log can have" {
   var replay = begun_at(0, tied_chain)
   _ = replay.enter("1000000000000000000 a")
-  expect replay.reply("01:46:41 b").contains("is more than 10^18 seconds after the start")
-  expect replay.reply("01:46:40 b").starts_with("01:46:40 b\n")
+  expect replay.answer("01:46:41 b").text.contains("is more than 10^18 seconds after the start")
+  expect replay.answer("01:46:40 b").text.starts_with("01:46:40 b\n")
 }
