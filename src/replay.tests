@@ -1,9 +1,9 @@
 import random
 import ./game { Game }
 import ./helpers { plan_of, table_of }
-import ./log_reader { max_time }
 import ./model { Pass }
-import ./seconds { Range }
+import ./printed_screen { PrintedRow, PrintedScreen, PrintedWindow }
+import ./seconds
 
 const procedure = """
   procedure p
@@ -162,20 +162,16 @@ test "a whole log is accepted just when it's valid, whatever the order of its ti
 test "an operator who does any ready step in its window always finishes validly" (seed: u64) {
   sample = model.possible(seed, 12, 10)
   var replay = begun(sample.text()), rng = random.new(seed)
-  var screen = replay.opening(), schedule = List.filled(sample.step_count, 0)
+  var screen = PrintedScreen(replay.opening()), schedule = List.filled(sample.step_count, 0)
   for _ in 1..sample.step_count {
-    rows = screen.lines().map(line => line.words().map(word => Text(word)))
-    row = rng.choice(rows.filter(words => words.last() == "ready")) else panic("nothing is ready")
-    window = seconds.parse_range(row[1], 9999) else panic("it's a window")
-    first = window.earliest else panic("a window opens")
-    deadline = rows.first_where(words => words.first() == "next")
-    last =
-      deadline.map(words => seconds.parse(words[4], 9999) else panic("it's a time")) else first + 9
-    time = first + rng.below(last - first + 1)
+    ready = screen.rows.filter(row => row.status == "ready")
+    PrintedRow { name, window, .. } = rng.choice(ready) else panic("nothing is ready")
+    last = screen.deadline?.time else (window.earliest + 9)
+    time = window.earliest + rng.below(last - window.earliest + 1)
     expect time <= (window.latest else time)
 
-    schedule[row[0][1..].to_int() else panic("it's a sample's step")] = time
-    screen = replay.enter("{time} {row[0]}")
+    schedule[model.step_number(name)] = time
+    screen = PrintedScreen(replay.enter("{time} {name}"))
   }
 
   expect replay.closing().starts_with("Finished")
@@ -183,51 +179,48 @@ test "an operator who does any ready step in its window always finishes validly"
 }
 
 // No deadline in a sample comes near 9,999s, so a step that can use that second has none.
-fn usable_window(pass: Pass, step: Size) -> Range {
+fn usable_window(pass: Pass, step: Size) -> PrintedWindow {
   var first = 0
   while not pass.can_use(step, first) { first += 1 }
-  if pass.can_use(step, 9999) { return Range { earliest: first } }
+  if pass.can_use(step, 9999) { return PrintedWindow { earliest: first } }
 
   var last = first
   while pass.can_use(step, last + 1) { last += 1 }
-  Range { earliest: first, latest: last }
+  PrintedWindow { earliest: first, latest: last }
 }
 
-fn check_row(words: [Str], pass: Pass) {
-  step = model.step_number(words[0])
-  window = usable_window(pass, step)
-  expect seconds.parse_range(words[1], 9999) == window
+// Checks that the screen has just those windows, with the first to close as its deadline, and no
+// warning. Returns the steps that are due then.
+fn check_windows(screen: PrintedScreen, windows: Map<Size, PrintedWindow>) -> List<Size> {
+  expect screen.rows.map(row => model.step_number(row.name)).sorted() == windows.keys()
+  for row in screen.rows { expect row.window == windows[model.step_number(row.name)] }
+  expect not screen.is_at_risk
 
-  if pass.moves(window.earliest else panic("a window opens")).any(move => move.0 == step) {
-    expect words[2..] == ["ready"]
+  expect screen.deadline?.time == windows.filter_map((_, window) => window.latest).min()
+  deadline = screen.deadline else return []
+  due = windows.keys().filter(step => windows[step].latest == deadline.time)
+  expect due.any(step => model.step_name(step) == deadline.name)
+  due
+}
+
+fn check_status(row: PrintedRow, pass: Pass) {
+  step = model.step_number(row.name)
+  if pass.moves(row.window.earliest).any(move => move.0 == step) {
+    expect row.status == "ready"
     return
   }
 
-  expect words[2..4] == ["waits", "for"] and words.size > 4
-  for name in words[4..] {
-    other = model.step_number(name.trim_suffix(","))
+  expect row.status.starts_with("waits for ")
+  for other in asked_for(row.status) {
     expect pass.pending.has(other)
     expect pass.sample.has_to_follow(step, other) or pass.finishes.has_to_follow(step, other)
   }
 }
 
-fn check_screen(screen: Str, pass: Pass, last: Size) {
-  lines = screen.trim().lines()
-  expect lines[0] == "{pass.now}s {model.step_name(last)}"
-
-  (rows, rest) = (lines[1..pass.pending.size + 1], lines[pass.pending.size + 1..])
-  expect rows.map(row => model.step_number(row.trim().cut(' ').0)).sorted() == pass.pending
-  for row in rows { check_row(row.words().list(), pass) }
-
-  deadline = pass.pending.filter_map(step => usable_window(pass, step).latest).min() else {
-    expect rest.is_empty()
-    return
-  }
-
-  due = pass.pending.filter(step => usable_window(pass, step).latest == deadline)
-  expect due
-    .map(step => "  next deadline: {model.step_name(step)} by {deadline}s")
-    .has(rest.join("\n"))
+fn check_screen(screen: PrintedScreen, pass: Pass, done: [Size]) {
+  expect screen.headings == done.map(step => "{pass.now}s {model.step_name(step)}")
+  _ = check_windows(screen, Map.of(pass.pending, step => (step, usable_window(pass, step))))
+  for row in screen.rows { check_status(row, pass) }
 }
 
 test "each screen has exactly the usable windows, the ready steps and the next deadline" (
@@ -235,11 +228,11 @@ test "each screen has exactly the usable windows, the ready steps and the next d
 ) {
   sample = each(model.possible(seed, 8, 8), model.tight(seed, 8))
   var replay = begun(sample.text()), pass = Pass(sample), rng = random.new(seed)
-  check_screen(replay.opening(), pass, start)
+  check_screen(PrintedScreen(replay.opening()), pass, [start])
   while not pass.pending.is_empty() {
     (step, time) = rng.choice(pass.moves(pass.now + 9)) else panic("the pass is stuck")
     pass = pass.after(step, time)
-    check_screen(replay.enter(log_line(step, time)), pass, step)
+    check_screen(PrintedScreen(replay.enter(log_line(step, time))), pass, [step])
   }
 }
 
@@ -361,9 +354,10 @@ test "a screen takes in every line so far, in whatever order the ties came" (see
       answer = replay.enter(log_line(step, time))
       if answer.contains("is held") { continue }
 
-      lines = answer.lines()
-      done = lines.filter_map(line => line.strip_prefix("{time}s ").map(model.step_number))
-      check_screen(lines[done.size - 1..].join("\n"), pass, done[done.size - 1])
+      screen = PrintedScreen(answer)
+      done = screen.headings.map(line => model.step_number(line.trim_prefix("{time}s ")))
+      expect not done.is_empty()
+      check_screen(screen, pass, done)
       headed.append(done)
     }
 
@@ -373,42 +367,29 @@ test "a screen takes in every line so far, in whatever order the ties came" (see
 
 const at_risk = "  at risk: finishing depends on the satellite\n"
 
-fn check_sure_screen(screen: Str, whole: Game, times: [Int?], finishes: [List<Int>]) {
+fn sure_window(finishes: [List<Int>], step: Size) -> PrintedWindow {
+  times = finishes.map(finish => finish[step])
+  PrintedWindow { earliest: times.min() else panic("the pass is sure"), latest: times.max() }
+}
+
+fn check_sure_screen(screen: PrintedScreen, whole: Game, times: [Int?], finishes: [List<Int>]) {
   pending = game.pending_steps(times)
   moves = whole.moves(finishes, times)
-  lines = screen.lines().filter(line => line.starts_with(" "))
-  (rows, rest) = (lines[..pending.size], lines[pending.size..])
-  expect rows.map(row => model.step_number(row.trim().cut(' ').0)).sorted() == pending
-
-  windows = List.filled_by(times.size, step => {
-    all = finishes.map(finish => finish[step])
-    Range { earliest: all.min(), latest: all.max() }
-  })
-
-  deadline = pending.filter_map(step => windows[step].latest).min() else {
-    expect rest.is_empty()
-    return
-  }
-
-  due = pending.filter(step => windows[step].latest == deadline)
-  expect due.any(step => rest == ["  next deadline: {model.step_name(step)} by {deadline}s"])
-
-  for row in rows {
-    words = row.words().list()
-    (step, status) = (model.step_number(words[0]), words[2..].join(" "))
-    expect words[1] == windows[step].text()
-
+  due = check_windows(screen, Map.of(pending, step => (step, sure_window(finishes, step))))
+  for row in screen.rows {
+    step = model.step_number(row.name)
     awaited = pending.filter(other => {
       whole.sample.is_written_later(step, other)
         or finishes.all(finish => finish[step] > finish[other])
     })
 
     if awaited.is_empty() and moves.first_where(move => move.0 == step) is some((_, first)) {
-      ready = if windows[step].earliest == first { "ready" } else { "ready from {first}s" }
-      expect status == if whole.is_expected(step) { "expected" } else { ready }
+      ready = if row.window.earliest == first { "ready" } else { "ready from {first}s" }
+      expect row.status == if whole.is_expected(step) { "expected" } else { ready }
     } else {
-      expect not asked_for(row).is_empty()
-      expect asked_for(row).all(other => other != step and (awaited.has(other) or due.has(other)))
+      named = asked_for(row.status)
+      expect not named.is_empty()
+      expect named.all(other => other != step and (awaited.has(other) or due.has(other)))
     }
   }
 }
@@ -428,7 +409,7 @@ test "a screen shows just the sure finishes, or is a plain one that says it's at
         expect screen.replace("expected", "ready")
           == plain_screen.trim_suffix("\n") + at_risk + "\n"
       } else {
-        check_sure_screen(screen, whole, times, finishes)
+        check_sure_screen(PrintedScreen(screen), whole, times, finishes)
       }
 
       (step, time) = rng.choice(pass.right_lines(game.last_second)) else break
@@ -627,20 +608,17 @@ fn stretched(whole: Game, unit: Int) -> Game {
 
 data Offer { opens: Int, due: Int, is_ready: Bool = false }
 
-// Reads an answer in seconds that has a deadline. One that holds a step leaves only its second.
-fn offer_in(answer: Str, name: Str) -> Offer {
-  rows = words_of(answer)
+// Reads an answer in seconds that has a deadline. One that holds a step leaves only `now`.
+fn offer_in(answer: Str, name: Str, now: Int) -> Offer {
   if answer.contains("is held") {
-    return Offer { opens: first_time(rows[0][0]), due: first_time(rows[0][0]) }
+    expect answer.starts_with("{now}s ")
+    return Offer { opens: now, due: now }
   }
 
-  row = rows.first_where(words => words.first() == name) else panic("the step has a row")
-  footer = rows.first_where(words => words.first() == "next") else panic("there's a deadline")
-  Offer { opens: first_time(row[1]), due: first_time(footer[4]), is_ready: row[2] != "waits" }
-}
-
-fn first_time(range: Str) -> Int {
-  seconds.parse_range(range, max_time)?.earliest else panic("it has a first time")
+  screen = PrintedScreen(answer)
+  row = screen.rows.first_where(each => each.name == name) else panic("the step has a row")
+  due = screen.deadline?.time else panic("there's a deadline")
+  Offer { opens: row.window.earliest, due, is_ready: not row.status.starts_with("waits") }
 }
 
 // These passes last for up to ten days. Any right line may come, so some screens are at risk.
@@ -656,7 +634,7 @@ test "a clock time goes by the screen, then by the plain one, and then by the la
   while rng.choice(pass.right_lines(game.last_second)) is some((next, next_time)) {
     for step in pass.pending {
       name = model.step_name(step)
-      offers = answers.map(answer => offer_in(answer, name))
+      offers = answers.map(answer => offer_in(answer, name, pass.now * unit))
       edges = offers.flat_map(offer => [offer.opens - 1, offer.opens, offer.due, offer.due + 1])
       for time in edges + [offers[0].opens + rng.below(86_400)] {
         var trial = copy replay, in_seconds = copy replay
