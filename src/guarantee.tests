@@ -1,7 +1,5 @@
 import ./game
-import ./helpers { guarantee_of }
-
-const sweep = "procedure p\nstep sweep\nexpect lock 2s..45s after sweep\nstep mine\n"
+import ./helpers { guarantee_of, sweep }
 
 fn is_sure(source: Str) -> Bool { guarantee_of(source) is not none }
 

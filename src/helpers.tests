@@ -6,6 +6,9 @@ import ./syntax { Library }
 import ./table { Table }
 import ./doubt
 
+// Tests add gaps to this for `mine`, which has none yet.
+pub const sweep = "procedure p\nstep sweep\nexpect lock 2s..45s after sweep\nstep mine\n"
+
 // Returns the plan of the first procedure in the text, as if it came from a file named f.
 pub fn plan_of(text: Str) -> Plan {
   var library = Library()

@@ -200,21 +200,16 @@ pub fn Pass.can_use(self, step: Size, time: Int) -> Bool {
 
 // Returns each step that may be next, with each of its times up to `last`.
 pub fn Pass.moves(self, last: Int) -> List<(Size, Int)> {
-  var moves = List<(Size, Int)>()
-  for step in @pending {
-    if @pending.any(other => @sample.has_to_follow(step, other)) { continue }
-    for time in @now..=last {
-      if @after(step, time).finishes.is_possible() { moves.push((step, time)) }
-    }
-  }
-
-  moves
+  enabled = @pending.filter(step => not @pending.any(other => @sample.has_to_follow(step, other)))
+  @right_lines_for(enabled, last)
 }
 
 // Returns each line up to `last` that leaves a valid finish, whether or not it's in its turn.
-pub fn Pass.right_lines(self, last: Int) -> List<(Size, Int)> {
+pub fn Pass.right_lines(self, last: Int) -> List<(Size, Int)> { @right_lines_for(@pending, last) }
+
+fn Pass.right_lines_for(self, steps: [Size], last: Int) -> List<(Size, Int)> {
   var lines = List<(Size, Int)>()
-  for step in @pending {
+  for step in steps {
     for time in @now..=last {
       if @after(step, time).finishes.is_possible() { lines.push((step, time)) }
     }

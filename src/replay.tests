@@ -1,6 +1,6 @@
 import random
 import ./game { Game }
-import ./helpers { plan_of, table_of }
+import ./helpers { plan_of, sweep, table_of }
 import ./model { Pass }
 import ./printed_screen { PrintedRow, PrintedScreen, PrintedWindow }
 import ./seconds
@@ -446,8 +446,6 @@ test "lines are accepted, held and refused as if each expect were a step and a g
     _ = plain.enter(log_line(next, next_time))
   }
 }
-
-const sweep = "procedure p\nstep sweep\nexpect lock 2s..45s after sweep\nstep mine\n"
 
 test "an expected step could still come in the second of the last line" {
   var replay = begun(sweep + "mine 1s.. before lock\nstep other")

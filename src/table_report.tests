@@ -1,7 +1,7 @@
 import random
 import ./doubt { Doubt }
 import ./game { Game }
-import ./helpers { plan_of, table_of, valid_distances }
+import ./helpers { plan_of, sweep, table_of, valid_distances }
 import ./model { Pass, Sample }
 import ./scheduler { Scheduler }
 
@@ -122,28 +122,26 @@ test "a scheduler who overlooks any end of a printed gap can go wrong" (seed: u6
   }
 }
 
-const sweep = "procedure p\nstep sweep\nexpect lock 2s..45s after sweep\nstep record\n"
-
 test "a gap that lapses is shown once, for the first step that it holds off" {
-  source = sweep + "record -20s.. after lock\nstep stop\nstop 9s.. after record"
+  source = sweep + "mine -20s.. after lock\nstep stop\nstop 9s.. after mine"
   expect printed_if_sure(source) == """
     p: 4 steps, 4 gaps kept
 
-    step    window  gaps
-    sweep   0s..
-    lock    2s..    2s..45s after sweep  (expected)
-    record  2s..    -20s.. after lock
-                    25s.. after sweep    (unless lock is done)
-    stop    11s..   9s.. after record    (waits)
+    step   window  gaps
+    sweep  0s..
+    lock   2s..    2s..45s after sweep  (expected)
+    mine   2s..    -20s.. after lock
+                   25s.. after sweep    (unless lock is done)
+    stop   11s..   9s.. after mine      (waits)
 
     """
 
-  expect printed_if_sure(source + "\nrecord 5s.. after sweep") is some(output)
+  expect printed_if_sure(source + "\nmine 5s.. after sweep") is some(output)
     and output.contains("5s.. after sweep     (waits)")
 }
 
 test "an expected step's own gap replaces one to a step that moves with its anchor" {
-  expect printed_if_sure(sweep + "sweep 5s after record") is some(output)
+  expect printed_if_sure(sweep + "sweep 5s after mine") is some(output)
     and output.starts_with("p: 3 steps, 2 gaps kept")
 }
 
