@@ -1,0 +1,3 @@
+34s    rise
+1m     science.begin
+4m10s  science.stop
