@@ -273,3 +273,22 @@ test "with no deadline, a clock time that's over 12 hours off is to be logged in
   expect run_on(source, "replay p.proc --start 01:00:00", input: log)
     == CommandResult { exit_code: 2, stdout, stderr }
 }
+
+test "with no deadline, a clock time is taken 12 hours into the screen's window" with scenarios {
+  source = "procedure p\n  step a\n  expect e 1m..999m after a\n  e 601m.. after start\n"
+  stdout = """
+    00:00:00 start
+      a  10:00:00..  ready
+      e  10:01:00..  waits for a
+
+    22:00:00 a
+      e  22:01:00..14:39:00  expected
+      next deadline: e by 14:39:00
+
+    The log ends with 1 step to go.
+
+    """
+
+  expect run_on(source, "replay p.proc --start 00:00:00", input: "22:00:00 a\n")
+    == CommandResult { stdout }
+}
